@@ -67,7 +67,9 @@ spec fn differs(book: Book, instrument: Str) -> Bool {
 }
 
 spec fn has_difference(findings: [Finding], instrument: Str) -> Bool {
-  any finding in findings { finding.instrument == instrument and finding.kind is :far_from_close }
+  any finding in findings {
+    finding.instrument == instrument and finding.kind is :far_from_close
+  }
 }
 
 fn findings_for(book: Book, instrument: Str, stale_after: StaleAfter) -> List<Finding> {
