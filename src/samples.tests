@@ -1,6 +1,7 @@
 // Values for the other tests to build on. The trading day is 2027-01-07, with an auction at 16:00.
 import time { Timestamp }
 import ./book { Close, Official, Sale }
+import ./findings { Finding, Kind }
 import ./prices { Price }
 
 pub fn at(time_of_day: Str) -> Timestamp {
@@ -12,3 +13,8 @@ pub fn close(price: Price) -> Close {
 }
 
 pub fn sale(price: Price, time_of_day: Str) -> Sale { Sale { price, at: at(time_of_day) } }
+
+// A finding with no prices, which is all that a rule looks at.
+pub fn finding(instrument: Str, kind: Kind) -> Finding {
+  Finding { instrument, kind, official: none, auction: none, last_sale: none }
+}

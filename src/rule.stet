@@ -1,0 +1,74 @@
+// A desk's saved rule, which picks its instruments and the kinds of exception that it wants.
+import filters { Filter, Operand, Value }
+import ./findings { Finding, Kind }
+
+// The filter only compares texts and known fields, so it has an answer for every finding.
+pub type Rule { filter: Filter }
+
+pub data InvalidRule { reason: Text }
+
+pub fn Rule.parse(text: Str) -> Rule {
+  if text.is_blank() {
+    fail InvalidRule { reason: "it's blank. To pick everything, write true" }
+  }
+
+  filter = filters.parse(text) catch e { fail InvalidRule { reason: e.public_message() } }
+  if filter.paths() is none { fail InvalidRule { reason: "it's nested too deeply" } }
+  check(filter)
+  Rule { filter }
+}
+
+pub fn Rule.picks(self, finding: Finding) -> Bool {
+  @filter.evaluate(name => field(finding, name.text), (_, _) => none)
+    else panic("`Rule.parse` lets no rule through that can't be evaluated")
+}
+
+fn field(finding: Finding, name: Str) -> Value? {
+  match name {
+    "instrument" => :text(finding.instrument)
+    "kind" => :text(finding.kind.name)
+    else => none
+  }
+}
+
+// A slip in a rule would quietly keep exceptions from its desk, so refuse those that can be seen.
+fn check(filter: Filter) {
+  match filter {
+    :all_of(parts) | :any_of(parts) | :none_of(parts) => for part in parts { check(part) }
+    :compare(left, :equal, right) => {
+      check_equality(left, right)
+      check_equality(right, left)
+    }
+    :compare(left, _, right) => {
+      check_operand(left)
+      check_operand(right)
+    }
+    :one_of(operand, values) => {
+      check_operand(operand)
+      for value in values { check_equality(:value(value), operand) }
+    }
+    :is_null(_) => fail InvalidRule { reason: "no field is ever null" }
+    :exists(name, _) => fail unknown_field(name.text)
+  }
+}
+
+fn check_equality(operand: Operand, other: Operand) {
+  check_operand(operand)
+  is_kind = other is :field(name) and name.text == "kind"
+  if is_kind and operand is :value(:text(text)) and Kind.from_name(text) is none {
+    kinds = Kind.all.map(kind => kind.name).join(", ")
+    fail InvalidRule { reason: "{text} isn't a kind. The kinds are {kinds}" }
+  }
+}
+
+fn check_operand(operand: Operand) {
+  match operand {
+    :field(name) => if name.text is not "instrument" | "kind" { fail unknown_field(name.text) }
+    :value(:text(_)) => {}
+    :value(_) => fail InvalidRule { reason: "a value has to be a text in quotes" }
+  }
+}
+
+fn unknown_field(name: Str) -> InvalidRule {
+  InvalidRule { reason: "{name} isn't a field. Write instrument, kind or a text in quotes" }
+}

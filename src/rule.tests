@@ -1,0 +1,57 @@
+import ./samples { finding }
+
+fn picks(rule: Str, instrument: Str, kind: Kind) -> Bool {
+  Rule.parse(rule).picks(finding(instrument, kind))
+}
+
+test "a rule picks by instrument and by kind" {
+  rule = "instrument starts_with 'OIL.' and kind in ('missing_close', 'stale_print')"
+  expect picks(rule, "OIL.A", each(:missing_close, :stale_print))
+  expect not picks(rule, "OIL.A", :far_from_close)
+  expect not picks(rule, "ACME", :missing_close)
+}
+
+test "true picks everything, and false nothing" {
+  kind = each(Kind.all)
+  expect picks("true", "ACME", kind)
+  expect not picks("false", "ACME", kind)
+}
+
+test "a slip in a rule is refused, wherever it is" {
+  (slip, start) = each(
+    ("symbol = 'ACME'", "symbol isn't a field"),
+    ("instrument = ACME", "ACME isn't a field"),
+    ("venue.name = 'X'", "venue isn't a field"),
+    ("instrument = 7203", "a value has to be a text"),
+    ("instrument in ('A', 7203)", "a value has to be a text"),
+    ("instrument = null", "no field is ever null"),
+    ("kind != 'stale'", "stale isn't a kind"),
+    ("'stale' = kind", "stale isn't a kind"),
+    ("kind not in ('stale_print', 'missing')", "missing isn't a kind"),
+  )
+
+  expect Rule.parse(each(slip, "true or not ({slip})")) fails InvalidRule { reason }
+    and reason.starts_with(start)
+}
+
+test "a rule that can't be read is refused" {
+  expect Rule.parse(each("", "kind =", "(true", "(".repeat(100_000))) fails InvalidRule { .. }
+}
+
+table Part    | text: Str {
+  instrument  | "instrument"
+  kind        | "kind"
+  outer_field | "^kind"
+  a_kind      | "'stale_print'"
+  a_list      | "('stale_print', null)"
+  a_number    | "1"
+  a_truth     | "true"
+  null        | "null"
+}
+
+test "every rule that's accepted has an answer, and its opposite has the other" {
+  comparison = each("=", "!=", "<", "in", "like", "contains", "and", "or not")
+  text = "{each(Part.all).text} {comparison} {each(Part.all).text}"
+  rule = Rule.parse(text) catch _ { return }
+  expect rule.picks(finding("ACME", :stale_print)) != picks("not ({text})", "ACME", :stale_print)
+}
