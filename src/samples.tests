@@ -1,8 +1,11 @@
 // Values for the other tests to build on. The trading day is 2027-01-07, with an auction at 16:00.
+import smtp { Address }
 import time { Timestamp }
 import ./book { Close, Official, Sale }
+import ./desks { Desk }
 import ./findings { Finding, Kind }
-import ./prices { Price }
+import ./prices { Price, Tolerance }
+import ./rule { Rule }
 
 pub fn at(time_of_day: Str) -> Timestamp {
   Timestamp.parse("2027-01-07T{time_of_day}Z") catch _ { panic("that's a time of day") }
@@ -17,4 +20,24 @@ pub fn sale(price: Price, time_of_day: Str) -> Sale { Sale { price, at: at(time_
 // A finding with no prices, which is all that a rule looks at.
 pub fn finding(instrument: Str, kind: Kind) -> Finding {
   Finding { instrument, kind, official: none, auction: none, last_sale: none }
+}
+
+// A last sale of `price` against a close of 10.00.
+pub fn difference(instrument: Str, price: Price) -> Finding {
+  Finding {
+    instrument,
+    kind: :far_from_close,
+    official: close(10).official,
+    auction: close(10).auction,
+    last_sale: sale(price, "15:59:00"),
+  }
+}
+
+pub fn address(name: Str) -> Address {
+  Address.parse("{name}@firm.example") else panic("that's an address")
+}
+
+pub fn desk(name: Str, rule: Str, tolerance: Tolerance = 0) -> Desk {
+  parsed = Rule.parse(rule) catch _ { panic("that's a rule") }
+  Desk { name, address: address(name), tolerance, rule: parsed }
 }
