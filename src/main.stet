@@ -4,15 +4,18 @@ import io
 import system
 import time { Date }
 import ./book { Book }
+import ./desks { Firm }
 import ./findings
 import ./inputs
 import ./report
+import ./routing { Received }
 
 // Reconciles the official closes with the day's last sales.
 data Options {
   day: Date,         // the trading day, as YYYY-MM-DD
   closes: cli.File,  // the official closes, as CSV
   prints: cli.File,  // the day's trade prints, as CSV
+  desks: cli.File,   // each desk's address, rule and tolerance, as JSON
 }
 
 Options is cli.Cli { day as "--day DATE" }
@@ -37,8 +40,14 @@ fn read_book(day: Date, closes: Path, prints: Path) -> Book {
 }
 
 fn run(options: Options) -> Text {
+  firm = reading(options.desks.path(), () => Firm.parse(io.read(options.desks.path())))
   book = read_book(options.day, options.closes.path(), options.prints.path())
-  report.exceptions_table(findings.find(book, 900))
+  found = findings.find(book, firm.stale_after)
+  received = firm.desks.map(desk => {
+    Received { desk: desk.name, exceptions: Set.of(routing.owed_to(desk, found)) }
+  })
+
+  report.text(options.day, firm, found, received)
 }
 
 fn main() -> u8 {

@@ -1,29 +1,18 @@
 // These tests run the real main on a simulated machine.
 import server/scenarios { CommandResult, run_command, write_file }
 
-const closes = """
-  instrument,close,tick_size,auction_time
-  ACME,100.00,0.01,2027-01-07T16:00:00-05:00
-  BOLT,25.50,0.05,2027-01-07T16:00:00-05:00
-  OIL.A,,,
-  OIL.B,61.20,0.01,2027-01-07T14:30:00-05:00
-  QUIET,7.00,0.01,2027-01-07T16:00:00-05:00
-  """
+const closes: Str = embed "../example/closes.csv"
+const prints: Str = embed "../example/prints.csv"
+const desks_file: [u8] = embed "../example/desks.json"
 
-const prints = """
-  instrument,time,price
-  ACME,2027-01-07T15:59:58-05:00,100.03
-  ACME,2027-01-07T16:10:00-05:00,120.00
-  BOLT,2027-01-07T15:59:00-05:00,25.40
-  OIL.A,2027-01-07T14:29:00-05:00,60.00
-  OIL.B,2027-01-07T11:00:00-05:00,61.20
-  ZED,2027-01-07T15:00:00-05:00,3.125
-  """
-
-const command = "--day 2027-01-07 --closes closes.csv --prints prints.csv"
+const command = "--day 2027-01-07 --closes closes.csv --prints prints.csv --desks desks.json"
 
 fn with_tool(scene: fn()) {
-  files: [(Str, [u8])] = [("closes.csv", closes), ("prints.csv", prints)]
+  files: [(Str, [u8])] = [
+    ("closes.csv", closes),
+    ("prints.csv", prints),
+    ("desks.json", desks_file),
+  ]
   scenarios.run(main, autostart: false, files: files, scene)
 }
 
@@ -31,13 +20,23 @@ test "an evening's report" with scenarios {
   with_tool(() => {
     expect run_command(command) == CommandResult {
       stdout: """
-        instrument  kind             close  last sale  ticks  last sale time
-        ACME        far_from_close  100.00     100.03      3  2027-01-07T20:59:58Z
-        BOLT        far_from_close   25.50      25.40     -2  2027-01-07T20:59:00Z
-        OIL.A       missing_close               60.00         2027-01-07T19:29:00Z
-        OIL.B       stale_print      61.20      61.20      0  2027-01-07T16:00:00Z
-        QUIET       only_in_closes    7.00
-        ZED         only_in_prints              3.125         2027-01-07T20:00:00Z
+        Closing prices for 2027-01-07: 5 exceptions
+
+        desk      exceptions
+        equities           2
+        oil                2
+        control            1
+
+        Assigned: 4
+        instrument  kind             close  last sale  ticks  last sale time        desks
+        ACME        far_from_close  100.00     100.03      3  2027-01-07T20:59:58Z  equities
+        OIL.A       missing_close               60.00         2027-01-07T19:29:00Z  oil, control
+        OIL.B       stale_print      61.20      61.20      0  2027-01-07T16:00:00Z  oil
+        QUIET       only_in_closes    7.00                                          equities
+
+        Unassigned: 1
+        instrument  kind            close  last sale  ticks  last sale time        why
+        ZED         only_in_prints             3.125         2027-01-07T20:00:00Z  no rule picks it
 
         """,
     }
@@ -47,7 +46,7 @@ test "an evening's report" with scenarios {
 test "a spreadsheet's file reads the same" with scenarios {
   with_tool(() => {
     expected = run_command(command)
-    with_note = prints.replace(",", " , ").replace("\n", ",\"a\nnote\"\r\n\r\n") + ","
+    with_note = prints.replace(",", " , ").replace("\n", ",\"a\nnote\"\r\n\r\n")
     write_file("prints.csv", "\u{feff}{with_note}")
     expect run_command(command) == expected
   })
@@ -76,7 +75,7 @@ test "a mistake in the closes file stops the run" with scenarios {
         "line 7: the auction at 2027-01-06T16:00:00Z isn't on the trading day, 2027-01-07",
       ),
     ] {
-      expect_refused("closes.csv", "{closes}\n{row}", message)
+      expect_refused("closes.csv", closes + row, message)
     }
   })
 }
@@ -106,7 +105,7 @@ test "a mistake in the prints file stops the run" with scenarios {
         "line 8: price: must be -10000000000 to 10000000000",
       ),
     ] {
-      expect_refused("prints.csv", "{prints}\n{row}", message)
+      expect_refused("prints.csv", prints + row, message)
     }
   })
 }

@@ -1,21 +1,67 @@
 // What the analyst is shown.
+import time { Date }
 import unicode
+import ./desks { Firm }
 import ./findings { Finding }
 import ./prices
+import ./routing { Received }
 
-pub fn exceptions_table(exceptions: [Finding]) -> Text {
-  header: List<Text> = ["instrument", "kind", "close", "last sale", "ticks", "last sale time"]
-  rows = exceptions.map(cells)
-  unicode.format_table([header] + rows, [:left, :left, :right, :right, :right])
+pub fn text(day: Date, firm: Firm, findings: [Finding], received: [Received]) -> Text {
+  sections = routing.split_into_sections(firm, findings, received)
+  total = sections.assigned.size + sections.unassigned.size
+  [
+    "Closing prices for {day}: {total.with_noun("exception", "exceptions")}\n",
+    desks_section(firm, findings),
+    exceptions_section("Assigned", sections.assigned, "desks", finding => {
+      received.filter(mail => mail.exceptions.has(finding)).map(mail => mail.desk).join(", ")
+    }),
+    exceptions_section(
+      "Unassigned",
+      sections.unassigned,
+      "why",
+      finding => why_unassigned(firm, finding),
+    ),
+  ].join("\n")
 }
 
-fn cells(finding: Finding) -> List<Text> {
-  [
-    finding.instrument,
-    finding.kind.name,
-    finding.official.map(official => prices.format(official.price)) else "",
-    finding.last_sale.map(sale => prices.format(sale.price)) else "",
-    finding.ticks().map(ticks => "{ticks}") else "",
-    finding.last_sale.map(sale => "{sale.at}") else "",
+fn desks_section(firm: Firm, findings: [Finding]) -> Text {
+  var rows: List<List<Text>> = [["desk", "exceptions"]]
+  for desk in firm.desks {
+    rows.push([desk.name, "{routing.owed_to(desk, findings).size}"])
+  }
+
+  unicode.format_table(rows, [:left, :right])
+}
+
+fn exceptions_section(
+  title: Str,
+  exceptions: [Finding],
+  last_column: Str,
+  last_cell: fn(Finding) -> Text,
+) -> Text {
+  if exceptions.is_empty() { return "{title}: none\n" }
+  var rows: List<List<Text>> = [
+    ["instrument", "kind", "close", "last sale", "ticks", "last sale time", last_column],
   ]
+
+  for finding in exceptions {
+    rows.push([
+      finding.instrument,
+      finding.kind.name,
+      finding.official.map(official => prices.format(official.price)) else "",
+      finding.last_sale.map(sale => prices.format(sale.price)) else "",
+      finding.ticks().map(ticks => "{ticks}") else "",
+      finding.last_sale.map(sale => "{sale.at}") else "",
+      last_cell(finding),
+    ])
+  }
+
+  table = unicode.format_table(rows, [:left, :left, :right, :right, :right])
+  "{title}: {exceptions.size}\n{table}"
+}
+
+fn why_unassigned(firm: Firm, finding: Finding) -> Text {
+  owed =
+    firm.desks.filter_map(desk => if routing.is_owed(desk, finding) { desk.name } else { none })
+  if owed.is_empty() { "no rule picks it" } else { "hasn't reached {owed.join(", ")}" }
 }

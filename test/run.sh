@@ -1,7 +1,8 @@
 #!/bin/sh
-# Tests the output and exit codes of the built program, $PROGRAM. It runs in an empty folder.
+# Runs the built program, $PROGRAM, on the example files.
 set -eu
 
-printf 'instrument,close,tick_size,auction_time\nACME,10,0.01,2027-01-07T16:00:00Z\n' > closes.csv
-printf 'instrument,time,price\nACME,2027-01-07T15:59:00Z,10.05\n' > prints.csv
-"$PROGRAM" --day 2027-01-07 --closes closes.csv --prints prints.csv | grep -q far_from_close
+example=$(dirname "$0")/../example
+"$PROGRAM" --day 2027-01-07 --closes "$example/closes.csv" --prints "$example/prints.csv" \
+  --desks "$example/desks.json" > report
+grep -q '^Unassigned: 1$' report
