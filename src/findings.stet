@@ -40,6 +40,22 @@ pub fn Finding.is_exception(self, tolerance: Tolerance) -> Bool {
   @kind is not :far_from_close or (@ticks() is some(ticks) and prices.is_over(ticks, tolerance))
 }
 
+pub const column_names: List<Text> = [
+  "instrument", "kind", "close", "last_sale", "ticks", "last_sale_time",
+]
+
+// Returns a cell for each of `column_names`, which is blank if the finding has no such value.
+pub fn Finding.cells(self) -> List<Text> {
+  [
+    @instrument,
+    @kind.name,
+    @official.map(official => prices.format(official.price)) else "",
+    @last_sale.map(sale => prices.format(sale.price)) else "",
+    @ticks().map(ticks => "{ticks}") else "",
+    @last_sale.map(sale => "{sale.at}") else "",
+  ]
+}
+
 // Returns the findings in order of instrument, and then of kind.
 pub fn find(book: Book, stale_after: StaleAfter) -> List<Finding> {
   // A finding's close is the one in the closes file, and its last sale isn't from after the

@@ -28,14 +28,14 @@ test "an evening's report" with scenarios {
         control            1
 
         Assigned: 4
-        instrument  kind             close  last sale  ticks  last sale time        desks
+        instrument  kind             close  last_sale  ticks  last_sale_time        desks
         ACME        far_from_close  100.00     100.03      3  2027-01-07T20:59:58Z  equities
         OIL.A       missing_close               60.00         2027-01-07T19:29:00Z  oil, control
         OIL.B       stale_print      61.20      61.20      0  2027-01-07T16:00:00Z  oil
         QUIET       only_in_closes    7.00                                          equities
 
         Unassigned: 1
-        instrument  kind            close  last sale  ticks  last sale time        why
+        instrument  kind            close  last_sale  ticks  last_sale_time        why
         ZED         only_in_prints             3.125         2027-01-07T20:00:00Z  no rule picks it
 
         """,

@@ -3,15 +3,14 @@ import time { Date }
 import unicode
 import ./desks { Firm }
 import ./findings { Finding }
-import ./prices
 import ./routing { Received }
 
-pub fn text(day: Date, firm: Firm, findings: [Finding], received: [Received]) -> Text {
-  sections = routing.split_into_sections(firm, findings, received)
+pub fn text(day: Date, firm: Firm, found: [Finding], received: [Received]) -> Text {
+  sections = routing.split_into_sections(firm, found, received)
   total = sections.assigned.size + sections.unassigned.size
   [
     "Closing prices for {day}: {total.with_noun("exception", "exceptions")}\n",
-    desks_section(firm, findings),
+    desks_section(firm, found),
     exceptions_section("Assigned", sections.assigned, "desks", finding => {
       received.filter(mail => mail.exceptions.has(finding)).map(mail => mail.desk).join(", ")
     }),
@@ -24,10 +23,10 @@ pub fn text(day: Date, firm: Firm, findings: [Finding], received: [Received]) ->
   ].join("\n")
 }
 
-fn desks_section(firm: Firm, findings: [Finding]) -> Text {
+fn desks_section(firm: Firm, found: [Finding]) -> Text {
   var rows: List<List<Text>> = [["desk", "exceptions"]]
   for desk in firm.desks {
-    rows.push([desk.name, "{routing.owed_to(desk, findings).size}"])
+    rows.push([desk.name, "{routing.owed_to(desk, found).size}"])
   }
 
   unicode.format_table(rows, [:left, :right])
@@ -40,22 +39,8 @@ fn exceptions_section(
   last_cell: fn(Finding) -> Text,
 ) -> Text {
   if exceptions.is_empty() { return "{title}: none\n" }
-  var rows: List<List<Text>> = [
-    ["instrument", "kind", "close", "last sale", "ticks", "last sale time", last_column],
-  ]
-
-  for finding in exceptions {
-    rows.push([
-      finding.instrument,
-      finding.kind.name,
-      finding.official.map(official => prices.format(official.price)) else "",
-      finding.last_sale.map(sale => prices.format(sale.price)) else "",
-      finding.ticks().map(ticks => "{ticks}") else "",
-      finding.last_sale.map(sale => "{sale.at}") else "",
-      last_cell(finding),
-    ])
-  }
-
+  var rows: List<List<Text>> = [findings.column_names + [last_column]]
+  for finding in exceptions { rows.push(finding.cells() + [last_cell(finding)]) }
   table = unicode.format_table(rows, [:left, :left, :right, :right, :right])
   "{title}: {exceptions.size}\n{table}"
 }
