@@ -1,0 +1,79 @@
+// The record of which desks have been mailed: a folder with a file for each trading day and desk.
+import io
+import json { Json }
+import time { Date }
+import ./desks { Desk, DeskName }
+import ./findings { Finding }
+
+// An entry is saved before the relay can accept its mail, and confirmed afterward. So if it's
+// unconfirmed, the desk may or may not have the mail. `rows` has each exception's cells.
+pub data Entry {
+  desk: DeskName,
+  address: Text,
+  at: Moment,
+  is_confirmed: Bool,
+  rows: Set<List<Text>>,
+}
+
+Entry is Json { is_saved = true }
+
+pub fn Entry.new(desk: Desk, at: Moment, exceptions: [Finding]) -> Entry {
+  rows = Set.of(exceptions.map(finding => finding.cells()))
+  Entry { desk: desk.name, address: desk.address.as_str(), at, is_confirmed: false, rows }
+}
+
+// Returns the findings that were in the mail, with the prices that they have now.
+pub fn Entry.mailed(self, found: [Finding]) -> List<Finding> {
+  found.filter(finding => @rows.has(finding.cells()))
+}
+
+// One day's part of the record. Other runs wait while it's open.
+pub unique type Record { folder: Path, day: Date, entries: List<Entry>, _lock: io.Lock }
+
+pub data Damaged { file_name: Text, reason: Text }
+
+// The folder has to exist, or a slip in its name would look like a day with nobody mailed.
+pub fn Record.open(take folder: Path, day: Date) -> Record {
+  lock = io.lock("{folder}/")
+  var entries = List<Entry>()
+  for file_name in io.list_names(folder) {
+    if not (file_name.starts_with("{day}.") and file_name.ends_with(".json")) { continue }
+    saved = io.read("{folder}/{file_name}")
+    entries.push(json.decode_saved<Entry>(saved) catch e {
+      fail Damaged { file_name, reason: "{e}" }
+    })
+  }
+
+  Record { folder, day, entries, _lock: lock }
+}
+
+// Returns the desk's entry from an earlier run. That may be under a name that none of `all_desks`
+// has now, if it's for the same address, since renaming a desk mustn't get it a second mail.
+pub fn Record.earlier_entry(self, desk: Desk, all_desks: [Desk]) -> Entry? {
+  claim if @entries.any(entry => entry.desk == desk.name) { result is not none }
+
+  @entries.first_where(entry => entry.desk == desk.name) else @entries.first_where(entry => {
+    entry.address.equals_no_case_ascii(desk.address.as_str())
+      and not all_desks.any(other => other.name == entry.desk)
+  })
+}
+
+// Fails if the desk has an entry, so only one run can go on to mail it, even where locks don't
+// work.
+pub fn Record.add(self, entry: Entry) {
+  claim if succeeds { io.save_new returned _ }
+
+  io.save_new(@file_of(entry), json.encode(entry))
+}
+
+pub fn Record.confirm(self, entry: Entry) {
+  io.save(@file_of(entry), json.encode(Entry { ..entry, is_confirmed: true }))
+}
+
+// This lets a later run mail the desk, so it's only for a mail that the relay is known to lack.
+pub fn Record.withdraw(self, entry: Entry) { io.remove(@file_of(entry)) }
+
+fn Record.file_of(self, entry: Entry) -> Path {
+  file_name = "{@day}.{entry.desk}.json"
+  "{@folder}/{file_name}"
+}
