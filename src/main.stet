@@ -1,24 +1,29 @@
-// The command: it reads the day's files, and reports their exceptions.
+// The command: it reads the day's files, mails the desks, and prints a report.
 import cli
 import io
+import settings
 import system
 import time { Date }
+import server/mail
 import ./book { Book }
+import ./delivery
 import ./desks { Firm }
 import ./findings
 import ./inputs
+import ./record { Record }
 import ./report
-import ./routing { Received }
 
-// Reconciles the official closes with the day's last sales.
+// Reconciles the official closes with the day's last sales, and mails each desk its exceptions.
 data Options {
-  day: Date,         // the trading day, as YYYY-MM-DD
-  closes: cli.File,  // the official closes, as CSV
-  prints: cli.File,  // the day's trade prints, as CSV
-  desks: cli.File,   // each desk's address, rule and tolerance, as JSON
+  day: Date,             // the trading day, as YYYY-MM-DD
+  closes: cli.File,      // the official closes, as CSV
+  prints: cli.File,      // the day's trade prints, as CSV
+  desks: cli.File,       // each desk's address, rule and tolerance, as JSON
+  record: cli.File,      // the folder that records who has been mailed. Always use the same one
+  relay: settings.Peer,  // the firm's mail relay
 }
 
-Options is cli.Cli { day as "--day DATE" }
+Options is cli.Cli { day as "--day DATE", record as "--record FOLDER" }
 
 // A reason to stop before anyone is mailed.
 data Refusal { message: Text }
@@ -39,23 +44,42 @@ fn read_book(day: Date, closes: Path, prints: Path) -> Book {
   book
 }
 
-fn run(options: Options) -> Text {
+fn open_record(folder: Path, day: Date) -> Record {
+  Record.open(folder, day) catch e {
+    fail match e {
+      record.Damaged(entry) => Refusal {
+        message: "{folder}: {entry.file_name} is damaged: {entry.reason}",
+      }
+      io.Error(failure) => Refusal { message: "{failure.unquoted()}" }
+    }
+  }
+}
+
+data Finished { report: Text, is_complete: Bool }
+
+fn run(options: Options) -> Finished {
   firm = reading(options.desks.path(), () => Firm.parse(io.read(options.desks.path())))
   book = read_book(options.day, options.closes.path(), options.prints.path())
   found = findings.find(book, firm.stale_after)
-  received = firm.desks.map(desk => {
-    Received { desk: desk.name, exceptions: Set.of(routing.owed_to(desk, found)) }
-  })
-
-  report.text(options.day, firm, found, received)
+  relay = mail.any_relay(options.relay)
+  record = open_record(options.record.path(), options.day)
+  outcomes = delivery.mail_desks(relay, record, firm, options.day, found)
+  Finished {
+    report: report.text(options.day, firm, found, outcomes),
+    is_complete: outcomes.all(outcome => outcome.is_complete()),
+  }
 }
 
 fn main() -> u8 {
   options = cli.read<Options>("reconcile") catch e { return cli.report(e) }
-  text = run(options) catch e {
+  finished = run(options) catch e {
     return io.report(2, "reconcile: {system.unquoted_line(e.message)}")
   }
 
-  io.write_stdout(text) catch e { return io.report(3, "reconcile: the report was lost: {e}") }
-  0
+  io.write_stdout(finished.report) catch e {
+    return io.report(3, "reconcile: the report was lost. Run this again to see it: {e}")
+  }
+
+  if finished.is_complete { return 0 }
+  io.report(1, "reconcile: a desk may not have all of its exceptions. See the report")
 }

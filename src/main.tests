@@ -1,31 +1,57 @@
 // These tests run the real main on a simulated machine.
-import server/scenarios { CommandResult, run_command, write_file }
+import server/scenarios {
+  Checkpoint, CommandResult, OutgoingCall, mail_relay_address, remove_file, run_command,
+  set_disk_fault, set_peer, write_file,
+}
 
 const closes: Str = embed "../example/closes.csv"
 const prints: Str = embed "../example/prints.csv"
 const desks_file: [u8] = embed "../example/desks.json"
 
-const command = "--day 2027-01-07 --closes closes.csv --prints prints.csv --desks desks.json"
+const inputs_options = "--closes closes.csv --prints prints.csv --desks desks.json --record record"
+
+const desk_names: List<Text> = ["equities", "oil", "control"]
+
+with scenarios
+
+// Returns the mails that the relay has taken for a desk.
+fn mails_to(desk: Str) -> List<OutgoingCall> {
+  Checkpoint {}.outgoing_calls("MAIL {desk}@firm.example")
+}
+
+fn mail_counts() -> List<Int> { desk_names.map(desk => mails_to(desk).size) }
+
+fn unassigned_section(run: CommandResult) -> Text {
+  run.stdout.cut_text("\nUnassigned: ").1 else panic("every report has that section")
+}
+
+fn reconcile(day: Str = "2027-01-07") -> CommandResult {
+  run_command("--day {day} {inputs_options} --relay {mail_relay_address("relay")}")
+}
 
 fn with_tool(scene: fn()) {
   files: [(Str, [u8])] = [
     ("closes.csv", closes),
     ("prints.csv", prints),
     ("desks.json", desks_file),
+    ("record/README", ""),
   ]
-  scenarios.run(main, autostart: false, files: files, scene)
+  scenarios.run(main, autostart: false, files: files, () => {
+    _ = mail_relay_address("relay")
+    scene()
+  })
 }
 
-test "an evening's report" with scenarios {
+test "an evening's report" {
   with_tool(() => {
-    expect run_command(command) == CommandResult {
+    expect reconcile() == CommandResult {
       stdout: """
         Closing prices for 2027-01-07: 5 exceptions
 
-        desk      exceptions
-        equities           2
-        oil                2
-        control            1
+        desk      exceptions  missed  mail
+        equities           2       0  sent
+        oil                2       0  sent
+        control            1       0  sent
 
         Assigned: 4
         instrument  kind             close  last_sale  ticks  last_sale_time        desks
@@ -43,23 +69,113 @@ test "an evening's report" with scenarios {
   })
 }
 
-test "a spreadsheet's file reads the same" with scenarios {
+test "each desk gets one mail, with only its own exceptions" {
   with_tool(() => {
-    expected = run_command(command)
+    _ = reconcile()
+    expect mail_counts() == [1, 1, 1]
+    instruments = ["ACME", "BOLT", "OIL.A", "OIL.B", "QUIET", "ZED"]
+    expect desk_names.map(
+      desk => instruments.filter(name => mails_to(desk)[0].contains("\n{name},"))
+    ) == [["ACME", "QUIET"], ["OIL.A", "OIL.B"], ["OIL.A"]]
+  })
+}
+
+test "a rerun mails nobody, and the next day's run mails everybody" {
+  with_tool(() => {
+    first = reconcile()
+    again = reconcile()
+    expect again.exit_code == 0 and again.stdout.count("already sent at") == 3
+    expect unassigned_section(again) == unassigned_section(first)
+    expect mail_counts() == [1, 1, 1]
+
+    write_file("closes.csv", closes.replace("-01-07", "-01-08"))
+    expect reconcile("2027-01-08").exit_code == 0
+    expect mail_counts() == [2, 2, 2]
+  })
+}
+
+test "an exception that comes up after its desk was mailed is unassigned" {
+  with_tool(() => {
+    _ = reconcile()
+    write_file("closes.csv", closes.replace("25.50", "26.50"))
+    again = reconcile()
+    expect again.exit_code == 1 and again.stdout.contains("equities           3       1  already")
+    expect unassigned_section(again).lines()[2]
+      == "BOLT        far_from_close  26.50      25.40    -22  2027-01-07T20:59:00Z  hasn't reached equities"
+    expect mail_counts() == [1, 1, 1]
+  })
+}
+
+test "a mail that the relay didn't take is sent by the next run" {
+  with_tool(() => {
+    set_peer("relay", each(:down, :status(451), :status(550)))
+    failed = reconcile()
+    expect failed.exit_code == 1 and failed.stdout.count("NOT SENT") == 3
+    expect unassigned_section(failed).starts_with("5\n")
+
+    set_peer("relay", :ok)
+    expect reconcile().exit_code == 0
+    expect mail_counts() == [1, 1, 1]
+  })
+}
+
+test "a mail that the relay may have taken is never sent again" {
+  with_tool(() => {
+    set_peer("relay", each(:drop, :stall))
+    first = reconcile()
+    set_peer("relay", :ok)
+    for run in [first, reconcile()] {
+      expect run.exit_code == 1 and run.stdout.count("UNCONFIRMED") == 3
+      expect unassigned_section(run).starts_with("5\n")
+    }
+
+    expect mail_counts() == [1, 1, 1]
+  })
+}
+
+test "nobody is mailed while the record can't be written" {
+  with_tool(() => {
+    set_disk_fault(:full)
+    expect reconcile().stdout.count("NOT SENT") == 3
+    expect mail_counts() == [0, 0, 0]
+
+    set_disk_fault(:ok)
+    expect reconcile().exit_code == 0
+    expect mail_counts() == [1, 1, 1]
+  })
+}
+
+test "nobody is mailed if the record's folder isn't there" {
+  files: [(Str, [u8])] = [
+    ("closes.csv", closes),
+    ("prints.csv", prints),
+    ("desks.json", desks_file),
+  ]
+  scenarios.run(main, autostart: false, files: files, () => {
+    expect reconcile()
+      == CommandResult { exit_code: 2, stderr: "reconcile: record/: no such file or folder\n" }
+    expect mail_counts() == [0, 0, 0]
+  })
+}
+
+test "a spreadsheet's file reads the same" {
+  with_tool(() => {
+    expected = reconcile()
+    for desk in desk_names { remove_file("record/2027-01-07.{desk}.json") }
     with_note = prints.replace(",", " , ").replace("\n", ",\"a\nnote\"\r\n\r\n")
     write_file("prints.csv", "\u{feff}{with_note}")
-    expect run_command(command) == expected
+    expect reconcile() == expected
   })
 }
 
 // Expects the command to stop with this message when the file has this text.
 fn expect_refused(file: Str, text: Str, message: Str) {
   write_file(file, text)
-  expect run_command(command)
-    == CommandResult { exit_code: 2, stderr: "reconcile: {file}: {message}\n" }
+  expect reconcile() == CommandResult { exit_code: 2, stderr: "reconcile: {file}: {message}\n" }
+  expect mail_counts() == [0, 0, 0]
 }
 
-test "a mistake in the closes file stops the run" with scenarios {
+test "a mistake in the closes file stops the run" {
   with_tool(() => {
     for (row, message) in [
       ("ACME,,,", "line 7: ACME is listed twice"),
@@ -80,7 +196,7 @@ test "a mistake in the closes file stops the run" with scenarios {
   })
 }
 
-test "a mistake in the prints file stops the run" with scenarios {
+test "a mistake in the prints file stops the run" {
   with_tool(() => {
     expect_refused("prints.csv", "", "the file is empty")
     expect_refused("prints.csv", "instrument,price\n", "the header has no column named time")

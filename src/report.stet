@@ -1,16 +1,18 @@
 // What the analyst is shown.
 import time { Date }
 import unicode
+import ./delivery { Outcome, Status }
 import ./desks { Firm }
 import ./findings { Finding }
-import ./routing { Received }
+import ./routing
 
-pub fn text(day: Date, firm: Firm, found: [Finding], received: [Received]) -> Text {
+pub fn text(day: Date, firm: Firm, found: [Finding], outcomes: [Outcome]) -> Text {
+  received = outcomes.map(outcome => outcome.received)
   sections = routing.split_into_sections(firm, found, received)
   total = sections.assigned.size + sections.unassigned.size
   [
     "Closing prices for {day}: {total.with_noun("exception", "exceptions")}\n",
-    desks_section(firm, found),
+    desks_section(outcomes),
     exceptions_section("Assigned", sections.assigned, "desks", finding => {
       received.filter(mail => mail.exceptions.has(finding)).map(mail => mail.desk).join(", ")
     }),
@@ -23,13 +25,24 @@ pub fn text(day: Date, firm: Firm, found: [Finding], received: [Received]) -> Te
   ].join("\n")
 }
 
-fn desks_section(firm: Firm, found: [Finding]) -> Text {
-  var rows: List<List<Text>> = [["desk", "exceptions"]]
-  for desk in firm.desks {
-    rows.push([desk.name, "{routing.owed_to(desk, found).size}"])
+fn desks_section(outcomes: [Outcome]) -> Text {
+  var rows: List<List<Text>> = [["desk", "exceptions", "missed", "mail"]]
+  for outcome in outcomes {
+    Outcome { status, owed, received } = outcome
+    rows.push([received.desk, "{owed.size}", "{outcome.missed()}", describe(status)])
   }
 
-  unicode.format_table(rows, [:left, :right])
+  unicode.format_table(rows, [:left, :right, :right])
+}
+
+fn describe(status: Status) -> Text {
+  match status {
+    :sent => "sent"
+    :sent_but_not_recorded(why) => "sent, but a rerun may call it unconfirmed: {why}"
+    :sent_earlier(at) => "already sent at {at}"
+    :not_sent(why) => "NOT SENT: {why}"
+    :unconfirmed(why) => "UNCONFIRMED, and won't be sent again: {why}"
+  }
 }
 
 fn exceptions_section(

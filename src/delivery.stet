@@ -1,0 +1,104 @@
+// Sends each desk its mail, at most once for a trading day.
+import error
+import smtp
+import time { Date }
+import server/mail { Relay }
+import ./desk_mail
+import ./desks { Desk, Firm }
+import ./findings { Finding }
+import ./record { Entry, Record }
+import ./routing { Received }
+
+// A text says what went wrong. A later run tries a `not_sent` mail again, and no other.
+pub type Status =
+  | sent
+  | sent_but_not_recorded(Text)
+  | sent_earlier(at: Moment)
+  | not_sent(Text)
+  | unconfirmed(Text)
+
+// `received` is empty unless the relay is known to have accepted the desk's mail.
+pub data Outcome { status: Status, owed: List<Finding>, received: Received }
+
+// Counts the exceptions that the desk is owed, and isn't known to have got.
+pub fn Outcome.missed(self) -> Int {
+  @owed.count(finding => not @received.exceptions.has(finding))
+}
+
+pub fn Outcome.is_complete(self) -> Bool { @status is :sent | :sent_earlier(_) and @missed() == 0 }
+
+// Returns an outcome for each desk. One desk's trouble doesn't keep the others from being mailed.
+pub fn mail_desks(
+  relay: Relay,
+  record: Record,
+  firm: Firm,
+  day: Date,
+  found: [Finding],
+) -> List<Outcome> {
+  var outcomes = List<Outcome>()
+  for desk in firm.desks {
+    owed = routing.owed_to(desk, found)
+    if record.earlier_entry(desk, firm.desks) is some(entry) {
+      outcomes.push(earlier_outcome(desk, owed, entry, found))
+    } else {
+      message = desk_mail.compose(firm.sender, desk, day, owed)
+      status = send_once(relay, record, Entry(desk, Clock.now(), owed), message)
+      outcomes.push(new_outcome(desk, owed, status))
+    }
+  }
+
+  outcomes
+}
+
+fn earlier_outcome(
+  desk: Desk,
+  take owed: List<Finding>,
+  entry: Entry,
+  found: [Finding],
+) -> Outcome {
+  if not entry.is_confirmed {
+    return new_outcome(desk, owed, :unconfirmed("a run at {entry.at} may have sent it"))
+  }
+
+  received = Received { desk: desk.name, exceptions: Set.of(entry.mailed(found)) }
+  Outcome { status: :sent_earlier(entry.at), owed, received }
+}
+
+fn new_outcome(desk: Desk, take owed: List<Finding>, take status: Status) -> Outcome {
+  exceptions = if status is :sent | :sent_but_not_recorded(_) { Set.of(owed) } else { Set() }
+  Outcome { status, owed, received: Received { desk: desk.name, exceptions } }
+}
+
+// The entry is saved at the last moment, when the relay has all but the line that ends the mail. So
+// a failure before then leaves the desk to a later run, and none after it can cause a second mail.
+fn send_once(relay: Relay, record: Record, entry: Entry, take message: smtp.Mail) -> Status {
+  var is_recorded = false, record_problem: Text? = none
+  verdict = mail.try_send_smtp_if(relay, "", message, () => {
+    record.add(entry) catch e {
+      record_problem = "{e.unquoted()}"
+      return false
+    }
+
+    is_recorded = true
+    true
+  })
+
+  if record_problem is some(problem) { return :not_sent(problem) }
+  match verdict {
+    :done(_) => {
+      record.confirm(entry) catch e { return :sent_but_not_recorded("{e.unquoted()}") }
+      :sent
+    }
+    :outcome_unknown(e) => :unconfirmed(describe(e))
+    :retry(e) | :busy(e) | :give_up(e, _) => {
+      if is_recorded {
+        if not e.had_no_effect() { return :unconfirmed(describe(e)) }
+        record.withdraw(entry) catch failure { return :unconfirmed("{failure.unquoted()}") }
+      }
+
+      :not_sent(describe(e))
+    }
+  }
+}
+
+fn describe(failure: error.Error) -> Text { failure.operator_message() }
