@@ -1,7 +1,8 @@
 // These tests run the real main on a simulated machine.
+import tasks
 import server/scenarios {
   Checkpoint, CommandResult, OutgoingCall, mail_relay_address, remove_file, run_command,
-  set_disk_fault, set_peer, write_file,
+  set_disk_fault, set_peer, wait, write_file,
 }
 
 const closes: Str = embed "../example/closes.csv"
@@ -155,6 +156,33 @@ test "nobody is mailed if the record's folder isn't there" {
     expect reconcile()
       == CommandResult { exit_code: 2, stderr: "reconcile: record/: no such file or folder\n" }
     expect mail_counts() == [0, 0, 0]
+  })
+}
+
+test "analysts who run it at once mail each desk once between them" {
+  with_tool(() => {
+    runs = simulate(only: [], () => tasks.map_index(3, _ => reconcile()))
+    expect runs.all(run => run.exit_code == 0)
+    expect mail_counts() == [1, 1, 1]
+  })
+}
+
+test "whatever fails, no desk is mailed twice and no exception is lost" {
+  set_time_limit(120s)
+  with_tool(() => {
+    _ = simulate(() => reconcile())
+    last = reconcile()
+    wait(1m)  // In case the relay is still at work on a mail.
+    for desk in desk_names {
+      count = mails_to(desk).size
+      row = last.stdout.lines().first_where(line => line.starts_with(desk)) else ""
+      expect if row.contains("UNCONFIRMED") { count <= 1 } else { count == 1 }
+    }
+
+    for instrument in ["ACME", "OIL.A", "OIL.B", "QUIET", "ZED"] {
+      expect unassigned_section(last).contains("\n{instrument} ")
+        or Checkpoint {}.outgoing_calls("MAIL").any(call => call.contains("\n{instrument},"))
+    }
   })
 }
 
