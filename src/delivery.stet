@@ -14,10 +14,12 @@ pub type Status =
   | sent
   | sent_but_not_recorded(Text)
   | sent_earlier(at: Moment)
+  | would_send
   | not_sent(Text)
   | unconfirmed(Text)
 
-// `received` is empty unless the relay is known to have accepted the desk's mail.
+// `received` is empty unless the relay is known to have accepted the desk's mail, or this is a dry
+// run that would have sent it.
 pub data Outcome { status: Status, owed: List<Finding>, received: Received }
 
 // Counts the exceptions that the desk is owed, and isn't known to have got.
@@ -25,25 +27,37 @@ pub fn Outcome.missed(self) -> Int {
   @owed.count(finding => not @received.exceptions.has(finding))
 }
 
-pub fn Outcome.is_complete(self) -> Bool { @status is :sent | :sent_earlier(_) and @missed() == 0 }
+pub fn Outcome.is_complete(self) -> Bool {
+  @status is :sent | :sent_earlier(_) | :would_send and @missed() == 0
+}
 
 // Returns an outcome for each desk. One desk's trouble doesn't keep the others from being mailed.
+// A dry run has no relay.
 pub fn mail_desks(
-  relay: Relay,
+  relay: Relay?,
   record: Record,
   firm: Firm,
   day: Date,
   found: [Finding],
 ) -> List<Outcome> {
+  // A mail is only written for a desk that the record doesn't have, and with just what it's owed.
+  claim before desk_mail.compose(_, to, _, exceptions) {
+    record.earlier_entry(to, firm.desks) is none and exceptions == routing.owed_to(to, found)
+  }
+
+  claim if relay is none { send_once never called }
+
   var outcomes = List<Outcome>()
   for desk in firm.desks {
     owed = routing.owed_to(desk, found)
     if record.earlier_entry(desk, firm.desks) is some(entry) {
       outcomes.push(earlier_outcome(desk, owed, entry, found))
-    } else {
+    } else if relay is some(through) {
       message = desk_mail.compose(firm.sender, desk, day, owed)
-      status = send_once(relay, record, Entry(desk, Clock.now(), owed), message)
+      status = send_once(through, record, Entry(desk, Clock.now(), owed), message)
       outcomes.push(new_outcome(desk, owed, status))
+    } else {
+      outcomes.push(new_outcome(desk, owed, :would_send))
     }
   }
 
@@ -65,7 +79,12 @@ fn earlier_outcome(
 }
 
 fn new_outcome(desk: Desk, take owed: List<Finding>, take status: Status) -> Outcome {
-  exceptions = if status is :sent | :sent_but_not_recorded(_) { Set.of(owed) } else { Set() }
+  exceptions = if status is :sent | :sent_but_not_recorded(_) | :would_send {
+    Set.of(owed)
+  } else {
+    Set()
+  }
+
   Outcome { status, owed, received: Received { desk: desk.name, exceptions } }
 }
 

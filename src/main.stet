@@ -13,15 +13,20 @@ import ./inputs
 import ./record { Record }
 import ./report
 
+// Only `send_once` sends a mail or changes the record. Opening the record takes its lock.
+claim never uses network except [delivery.send_once]
+claim never uses files except [files.read, io.lock, delivery.send_once]
+
 // Reconciles the official closes with the day's last sales, and mails each desk its exceptions.
 data Options {
-  day: Date,             // the trading day, as YYYY-MM-DD
-  closes: cli.File,      // the official closes, as CSV
-  prints: cli.File,      // the day's trade prints, as CSV
-  desks: cli.File,       // each desk's address, rule and tolerance, as JSON
-  record: cli.File,      // the folder that records who has been mailed. Always use the same one
-  relay: settings.Peer,  // the firm's mail relay
-}
+  day: Date,              // the trading day, as YYYY-MM-DD
+  closes: cli.File,       // the official closes, as CSV
+  prints: cli.File,       // the day's trade prints, as CSV
+  desks: cli.File,        // each desk's address, rule and tolerance, as JSON
+  record: cli.File,       // the folder that records who has been mailed. Always use the same one
+  relay: settings.Peer?,  // the firm's mail relay
+  dry_run: Bool,          // print the report, but mail nobody and record nothing
+} where dry_run or relay is not none, "--relay is needed, unless this is a --dry-run"
 
 Options is cli.Cli { day as "--day DATE", record as "--record FOLDER" }
 
@@ -55,13 +60,22 @@ fn open_record(folder: Path, day: Date) -> Record {
   }
 }
 
+fn relay_of(options: Options) -> mail.Relay? {
+  claim (result is none) == options.dry_run
+
+  if options.dry_run { return none }
+  mail.any_relay(try options.relay)
+}
+
 data Finished { report: Text, is_complete: Bool }
 
 fn run(options: Options) -> Finished {
+  claim if options.dry_run { delivery.send_once never called }
+
   firm = reading(options.desks.path(), () => Firm.parse(io.read(options.desks.path())))
   book = read_book(options.day, options.closes.path(), options.prints.path())
   found = findings.find(book, firm.stale_after)
-  relay = mail.any_relay(options.relay)
+  relay = relay_of(options)
   record = open_record(options.record.path(), options.day)
   outcomes = delivery.mail_desks(relay, record, firm, options.day, found)
   Finished {

@@ -159,6 +159,23 @@ test "nobody is mailed if the record's folder isn't there" {
   })
 }
 
+test "a dry run mails nobody, and doesn't keep the real run from mailing" {
+  with_tool(() => {
+    relay = each("", "--relay {mail_relay_address("relay")}")
+    dry = run_command("--day 2027-01-07 {inputs_options} {relay} --dry-run")
+    expect dry.exit_code == 0 and mail_counts() == [0, 0, 0]
+    expect reconcile().stdout == dry.stdout.replace("would be sent, but this is a dry run", "sent")
+    expect mail_counts() == [1, 1, 1]
+  })
+}
+
+test "a real run needs a relay" {
+  with_tool(() => {
+    run = run_command("--day 2027-01-07 {inputs_options}")
+    expect run.exit_code == 2 and run.stderr.contains("--relay is needed")
+  })
+}
+
 test "analysts who run it at once mail each desk once between them" {
   with_tool(() => {
     runs = simulate(only: [], () => tasks.map_index(3, _ => reconcile()))
