@@ -9,13 +9,14 @@ import ./findings { Finding }
 import ./record { Entry, Record }
 import ./routing { Received }
 
-// A text says what went wrong. A later run tries a `not_sent` mail again, and no other.
+// A text says what went wrong. A later run tries again only after `not_sent` or `relay_unusable`.
 pub type Status =
   | sent
   | sent_but_not_recorded(Text)
   | sent_earlier(at: Moment)
   | would_send
   | not_sent(Text)
+  | relay_unusable(Text)
   | unconfirmed(Text)
 
 // `received` is empty unless the relay is known to have accepted the desk's mail, or this is a dry
@@ -52,6 +53,9 @@ pub fn mail_desks(
     owed = routing.owed_to(desk, found)
     if record.earlier_entry(desk, firm.desks) is some(entry) {
       outcomes.push(earlier_outcome(desk, owed, entry, found))
+    } else if outcomes.first_where(other => other.status is :relay_unusable(_)) is some(other) {
+      // Trying for every desk could take minutes, or lock the account if the password is wrong.
+      outcomes.push(new_outcome(desk, owed, other.status))
     } else if relay is some(through) {
       message = desk_mail.compose(firm.sender, desk, day, owed)
       status = send_once(through, record, Entry(desk, Clock.now(), owed), message)
@@ -115,7 +119,7 @@ fn send_once(relay: Relay, record: Record, entry: Entry, take message: smtp.Mail
         record.withdraw(entry) catch failure { return :unconfirmed("{failure.unquoted()}") }
       }
 
-      :not_sent(describe(e))
+      if verdict is :busy(_) { :relay_unusable(describe(e)) } else { :not_sent(describe(e)) }
     }
   }
 }

@@ -2,6 +2,7 @@
 import cli
 import io
 import settings
+import smtp
 import system
 import time { Date }
 import server/mail
@@ -25,6 +26,7 @@ data Options {
   desks: cli.File,        // each desk's address, rule and tolerance, as JSON
   record: cli.File,       // the folder that records who has been mailed. Always use the same one
   relay: settings.Peer?,  // the firm's mail relay
+  no_tls: Bool,           // for a relay that has no TLS. Anyone on the way can read the mail
   dry_run: Bool,          // print the report, but mail nobody and record nothing
 } where dry_run or relay is not none, "--relay is needed, unless this is a --dry-run"
 
@@ -61,10 +63,17 @@ fn open_record(folder: Path, day: Date) -> Record {
 }
 
 fn relay_of(options: Options) -> mail.Relay? {
-  claim (result is none) == options.dry_run
+  claim if succeeds { (result is none) == options.dry_run }
 
   if options.dry_run { return none }
-  mail.any_relay(try options.relay)
+  start_tls: smtp.StartTls = if options.no_tls { :never } else { :required }
+  relay = mail.any_relay(try options.relay, start_tls: start_tls)
+  if not settings.has("SMTP_LOGIN") { return relay }
+  if options.no_tls {
+    fail Refusal { message: "SMTP_LOGIN is set, and can't be sent with --no-tls" }
+  }
+
+  relay.with_login_from_env("SMTP_LOGIN") catch e { fail Refusal { message: e.operator_message() } }
 }
 
 data Finished { report: Text, is_complete: Bool }

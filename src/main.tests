@@ -176,6 +176,19 @@ test "a real run needs a relay" {
   })
 }
 
+test "a login is used only for the host that it names" {
+  with_tool(() => {
+    relay = mail_relay_address("relay")
+    options = "--day 2027-01-07 {inputs_options} --relay {relay}"
+    wrong = run_command("SMTP_LOGIN=ann:hunter2@other.example {options}")
+    expect wrong.exit_code == 2 and not wrong.stderr.contains("hunter2")
+    expect mail_counts() == [0, 0, 0]
+
+    expect run_command("SMTP_LOGIN=ann:hunter2@{relay.cut(':').0} {options}").exit_code == 0
+    expect mail_counts() == [1, 1, 1]
+  })
+}
+
 test "analysts who run it at once mail each desk once between them" {
   with_tool(() => {
     runs = simulate(only: [], () => tasks.map_index(3, _ => reconcile()))

@@ -1,0 +1,55 @@
+#!/usr/bin/env python3
+"""Runs the built program, $PROGRAM, on the example files, with a relay on a real socket."""
+import csv
+import io
+import os
+import subprocess
+
+from relay import Relay
+
+example = os.path.join(os.path.dirname(os.path.abspath(__file__)), "..", "example")
+relay = Relay()
+os.mkdir("record")
+
+
+def reconcile(*options, exit_code, **variables):
+    run = subprocess.run(
+        [os.environ["PROGRAM"], "--day", "2027-01-07", "--record", "record", "--relay", relay.address]
+        + ["--closes", f"{example}/closes.csv", "--prints", f"{example}/prints.csv"]
+        + ["--desks", f"{example}/desks.json", *options],
+        env={**os.environ, **variables}, capture_output=True, text=True, timeout=60,
+    )
+    assert run.returncode == exit_code, run
+    return run
+
+
+# Nothing goes out unencrypted unless that's asked for, and an unusable relay is tried only once.
+assert reconcile(exit_code=1).stdout.count("NOT SENT") == 3
+assert (relay.connections, relay.accepted) == (1, [])
+
+# A password never goes out unencrypted.
+refused = reconcile("--no-tls", exit_code=2, SMTP_LOGIN="ann:secret@127.0.0.1")
+assert "SMTP_LOGIN" in refused.stderr and "secret" not in refused.stderr, refused
+assert relay.connections == 1
+
+# A mail that's deferred at the very end is left to the next run, and holds up no other.
+relay.deferring = {"oil@firm.example"}
+assert "hasn't reached oil" in reconcile("--no-tls", exit_code=1).stdout
+assert relay.recipients() == ["equities@firm.example", "control@firm.example"]
+
+relay.deferring = set()
+for _ in range(2):
+    assert "\nUnassigned: 1\n" in reconcile("--no-tls", exit_code=0).stdout
+    assert relay.recipients()[2:] == ["oil@firm.example"]
+
+# Another program can read the mail.
+mail = relay.mail_to("equities@firm.example")
+assert mail["Subject"] == "Closing prices 2027-01-07, equities: 2 exceptions"
+assert "<table" in mail.get_body(["html"]).get_content()
+[attachment] = mail.iter_attachments()
+assert attachment.get_filename() == "exceptions-2027-01-07-equities.csv"
+rows = csv.DictReader(io.StringIO(attachment.get_payload(decode=True).decode("utf-8-sig")))
+assert [(row["instrument"], row["kind"], row["close"], row["last_sale"]) for row in rows] == [
+    ("ACME", "far_from_close", "100.00", "100.03"),
+    ("QUIET", "only_in_closes", "7.00", ""),
+]
