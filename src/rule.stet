@@ -3,7 +3,8 @@ import filters { Filter, Operand, Value }
 import ./findings { Finding, Kind }
 
 // The filter only compares texts and known fields, so it has an answer for every finding.
-pub type Rule { filter: Filter }
+// `lists` has its lists of instruments, by the names that `index_lists` gave them.
+pub type Rule { filter: Filter, lists: Map<Text, Set<Text>> }
 
 pub data InvalidRule { reason: Text }
 
@@ -12,22 +13,41 @@ pub fn Rule.parse(text: Str) -> Rule {
     fail InvalidRule { reason: "it's blank. To pick everything, write true" }
   }
 
-  filter = filters.parse(text) catch e { fail InvalidRule { reason: e.public_message() } }
+  var filter = filters.parse(text) catch e { fail InvalidRule { reason: e.public_message() } }
   if filter.paths() is none { fail InvalidRule { reason: "it's nested too deeply" } }
   check(filter)
-  Rule { filter }
+  var lists = Map<Text, Set<Text>>()
+  index_lists(edit filter, edit lists)
+  Rule { filter, lists }
 }
 
 pub fn Rule.picks(self, finding: Finding) -> Bool {
-  @filter.evaluate(name => field(finding, name.text), (_, _) => none)
+  @filter.evaluate(name => @field(finding, name.text), (_, _) => none)
     else panic("`Rule.parse` lets no rule through that can't be evaluated")
 }
 
-fn field(finding: Finding, name: Str) -> Value? {
+fn Rule.field(self, finding: Finding, name: Str) -> Value? {
   match name {
     "instrument" => :text(finding.instrument)
     "kind" => :text(finding.kind.name)
-    else => none
+    else => :bool((try @lists.get(name)).has(finding.instrument))
+  }
+}
+
+// A desk may list thousands of instruments, which a filter would search one by one for each
+// finding. So this replaces each such list with a field that says whether the instrument is in it.
+fn index_lists(edit filter: Filter, edit lists: Map<Text, Set<Text>>) {
+  match edit filter {
+    :all_of(parts) | :any_of(parts) | :none_of(parts) => for edit part in parts {
+      index_lists(edit part, edit lists)
+    }
+    :one_of(:field(field), values) if field.text == "instrument" => {
+      name = "list {lists.size}"
+      lists[name] =
+        Set.of(values.filter_map(value => if value is :text(text) { text } else { none }))
+      filter = filters.compare(name, :equal, :bool(true))
+    }
+    else => {}
   }
 }
 

@@ -11,6 +11,19 @@ test "a rule picks by instrument and by kind" {
   expect not picks(rule, "ACME", :missing_close)
 }
 
+test "lists of instruments pick what the filter as it's written would" {
+  rule = each(
+    "instrument in ('A', 'B')",
+    "instrument not in ('A', 'B')",
+    "instrument in ('A', 'B') and not (instrument in ('B', 'C') or kind in ('missing_close'))",
+  )
+
+  instrument = each("A", "B", "C", "a", "")
+  fields: filters.Record =
+    Map.of_pairs([("instrument", :text(instrument)), ("kind", :text("stale_print"))])
+  expect filters.parse(rule).matches(fields) == picks(rule, instrument, :stale_print)
+}
+
 test "true picks everything, and false nothing" {
   kind = each(Kind.all)
   expect picks("true", "ACME", kind)
