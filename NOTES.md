@@ -14,3 +14,19 @@
 4. No desk is mailed twice for a trading day, whatever failed and however many runs there are.
 5. A desk gets only the exceptions that its rule picks.
 6. Nobody is mailed on the strength of a file that couldn't be read in full.
+
+## Other rules
+- A desk with no exceptions is mailed too, and told so.
+- A desk has one address. Use a mailing list for several people.
+- A desk's name is lower-case letters, digits, `-` and `_`. The record knows a desk by its name, or by its address if the name that it was mailed under is no longer in the desks file. A desk whose name and address have both changed is a new desk.
+- Once the relay proves to be down, or refuses the login, the run tries no more desks.
+- A run waits while another is using the record folder. A damaged entry for the day stops the run.
+- One bad row stops the run, and so does an instrument that's listed twice in the closes file. A file that was cut short but still reads as valid can't be told from a whole one.
+- Each auction's date, as it's written, has to be the trading day. A print may be from any day, so yesterday's prints file makes every last sale stale.
+- Instruments match exactly, apart from spaces around them. In a rule, `starts_with`, `contains` and `like` ignore the case of ASCII letters, and the other tests don't.
+- A rule with an unknown field or kind, or with a value that isn't a text, stops the run.
+- Of two prints with the same time, the later row is the last sale.
+- If an instrument has no auction time, its last sale is its latest print, and is never stale.
+- One instrument can have several exceptions, such as a last sale that's both far and stale. One that's absent from the closes file is `only_in_prints`, and not `missing_close`.
+- A price has up to 8 decimal places, and is within 10 billion of zero on either side. Ticks are negative when the last sale is below the close.
+- Mails and the report show times in UTC. In the attachment, a `'` goes before an instrument that a spreadsheet would run as a formula or change as a number.
