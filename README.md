@@ -7,9 +7,9 @@ report for the analyst. It keeps a record of who was mailed, so it's safe to run
 `stet release -o out/reconcile` builds it. Keep the folder out/ together. To try it on the example
 files, without mailing anyone:
 
-    mkdir -p /tmp/record
+    mkdir -p tmp/record
     out/reconcile --day 2027-01-07 --closes example/closes.csv --prints example/prints.csv \
-      --desks example/desks.json --record /tmp/record --dry-run
+      --desks example/desks.json --record tmp/record --dry-run
 
 To send the mail, put `--relay HOST:PORT` in place of `--dry-run`. **Every real run has to use the
 same record folder,** which has to exist, and should be somewhere that lasts.
