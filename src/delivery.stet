@@ -95,8 +95,31 @@ fn new_outcome(desk: Desk, take owed: List<Finding>, take status: Status) -> Out
 // The entry is saved at the last moment, when the relay has all but the line that ends the mail. So
 // a failure before then leaves the desk to a later run, and none after it can cause a second mail.
 fn send_once(relay: Relay, record: Record, entry: Entry, take message: smtp.Mail) -> Status {
+  // There's one try, and it's the kind that asks before it ends the mail.
+  claim never uses network except [mail.try_send_smtp_if]
+  claim mail.try_send_smtp_if.calls.size <= 1
+  claim never uses files except [Record.add, Record.confirm, Record.withdraw]
+
+  // A run only withdraws an entry that it saved itself, for a mail that the relay is known to lack.
+  claim before Record.withdraw(_, withdrawn) {
+    withdrawn == entry
+      and Record.add(entry: entry) returned _
+      and any mail.try_send_smtp_if returned verdict { is_known_undelivered(verdict) }
+  }
+
+  // A mail counts as sent, in this run or a later one, only if the relay took it.
+  claim before Record.confirm(_, confirmed) {
+    confirmed == entry and mail.try_send_smtp_if returned :done(_)
+  }
+
+  claim if result is :sent | :sent_but_not_recorded(_) { mail.try_send_smtp_if returned :done(_) }
+  claim result is not :sent_earlier(_) | :would_send
+
   var is_recorded = false, record_problem: Text? = none
   verdict = mail.try_send_smtp_if(relay, "", message, () => {
+    // The mail is ended only once its entry is saved.
+    claim if succeeds and result { Record.add(entry: entry) returned _ }
+
     record.add(entry) catch e {
       record_problem = "{e.unquoted()}"
       return false
@@ -107,6 +130,15 @@ fn send_once(relay: Relay, record: Record, entry: Entry, take message: smtp.Mail
   })
 
   if record_problem is some(problem) { return :not_sent(problem) }
+  settle(record, entry, is_recorded, verdict)
+}
+
+spec fn is_known_undelivered(verdict: error.Verdict<Text>) -> Bool {
+  verdict is :retry(e) | :busy(e) | :give_up(e, _) and e.effect is :not_applied
+}
+
+// Brings the record into line with how the try ended.
+fn settle(record: Record, entry: Entry, is_recorded: Bool, verdict: error.Verdict<Text>) -> Status {
   match verdict {
     :done(_) => {
       record.confirm(entry) catch e { return :sent_but_not_recorded("{e.unquoted()}") }
