@@ -6,6 +6,7 @@
 - **Whose tolerance applies when no desk wants an instrument's differences?** Here the desks file can give one. It's 0 otherwise, so that any such difference is listed as unassigned.
 - **What if a run can't tell whether the relay took a mail?** "Never twice" wins. The desk isn't mailed again, and the exceptions that no other desk got are listed as unassigned.
 - **What if the files are corrected after a desk was mailed?** Again "never twice" wins, and the new or changed exceptions that reach no other desk are listed as unassigned.
+- **What if a desk's name and its address now belong to two different desks?** Either could be the one that was mailed, so neither is mailed again that day. What they're owed and wasn't in that mail is counted as missed.
 
 ## Rules that must always hold
 1. A trade printed after the closing auction never replaces or changes the official close, and is never the last sale that's compared with it.
@@ -18,7 +19,7 @@
 ## Other rules
 - A desk with no exceptions is mailed too, and told so.
 - A desk has one address. Use a mailing list for several people.
-- A desk's name is lower-case letters, digits, `-` and `_`. The record knows a desk by its name, or by its address if the name that it was mailed under is no longer in the desks file. A desk whose name and address have both changed is a new desk.
+- A desk's name is lower-case letters, digits, `-` and `_`. The record knows a desk by its name, or by its address, whatever its capitals, unless the desk that was mailed there is still in the desks file with the same name and address. A desk whose name and address have both changed is a new desk.
 - Once the relay proves to be down, or refuses the login, the run tries no more desks.
 - A run waits while another is using the record folder. A damaged entry for the day stops the run.
 - One bad row stops the run, and so does an instrument that's listed twice in the closes file. A file that was cut short but still reads as valid can't be told from a whole one.

@@ -47,15 +47,37 @@ pub fn Record.open(take folder: Path, day: Date) -> Record {
   Record { folder, day, entries, _lock: lock }
 }
 
-// Returns the desk's entry from an earlier run. That may be under a name that none of `all_desks`
-// has now, if it's for the same address, since renaming a desk mustn't get it a second mail.
+// Returns the desk's entry from an earlier run. Renaming a desk mustn't get it a second mail, so
+// that may be one for the same address, unless the desk that it was for is still there unchanged.
 pub fn Record.earlier_entry(self, desk: Desk, all_desks: [Desk]) -> Entry? {
   claim if @entries.any(entry => entry.desk == desk.name) { result is not none }
 
+  // Unless two desks share it, an address that has been mailed is never mailed again.
+  claim every entry in @entries {
+    if went_to(entry, desk) and every other in all_desks {
+      if went_to(entry, other) { other.name == desk.name }
+    } {
+      result is not none
+    }
+  }
+
+  // No desk goes without its mail because of an entry with neither its name nor its address.
+  claim if result is some(entry) {
+    @entries.has(entry) and (entry.desk == desk.name or went_to(entry, desk))
+  }
+
   @entries.first_where(entry => entry.desk == desk.name) else @entries.first_where(entry => {
-    entry.address.equals_no_case_ascii(desk.address.as_str())
-      and not all_desks.any(other => other.name == entry.desk)
+    entry.has_address_of(desk)
+      and not all_desks.any(other => other.name == entry.desk and entry.has_address_of(other))
   })
+}
+
+spec fn went_to(entry: Entry, desk: Desk) -> Bool {
+  entry.address.bytes.equals_no_case_ascii(desk.address.as_str())
+}
+
+fn Entry.has_address_of(self, desk: Desk) -> Bool {
+  @address.equals_no_case_ascii(desk.address.as_str())
 }
 
 // Fails if the desk has an entry, so only one run can go on to mail it, even where locks don't

@@ -37,6 +37,19 @@ test "a desk keeps its entry if its name or its address changes" {
   expect open_on(7).earlier_entry(changed, [changed]) == oil_entry()
 }
 
+test "a renamed desk keeps its entry, whatever capitals its address gains or loses" {
+  open_on(7).add(Entry(Desk { ..oil(), address: address("Oil") }, Moment.epoch(), []))
+  renamed = Desk { ..oil(), name: "energy", address: address(each("oil", "OIL")) }
+  expect open_on(7).earlier_entry(renamed, [renamed])?.desk == "oil"
+}
+
+test "a renamed desk keeps its entry when another desk takes its old name" {
+  open_on(7).add(oil_entry())
+  renamed = Desk { ..oil(), name: "energy" }
+  successor = Desk { ..oil(), address: address("gas") }
+  expect open_on(7).earlier_entry(renamed, [successor, renamed]) == oil_entry()
+}
+
 test "two desks can share an address" {
   open_on(7).add(oil_entry())
   gas = Desk { ..oil(), name: "gas" }
