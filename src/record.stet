@@ -18,12 +18,20 @@ pub data Entry {
 Entry is Json { is_saved = true }
 
 pub fn Entry.new(desk: Desk, at: Moment, exceptions: [Finding]) -> Entry {
+  claim result.desk == desk.name and result.address == desk.address.as_str()
+  claim not result.is_confirmed
+  claim every row in result.rows {
+    any finding in exceptions { row == finding.cells() }
+  }
+
   rows = Set.of(exceptions.map(finding => finding.cells()))
   Entry { desk: desk.name, address: desk.address.as_str(), at, is_confirmed: false, rows }
 }
 
 // Returns the findings that were in the mail, with the prices that they have now.
 pub fn Entry.mailed(self, found: [Finding]) -> List<Finding> {
+  claim every finding in result { @rows.has(finding.cells()) }
+
   found.filter(finding => @rows.has(finding.cells()))
 }
 
@@ -34,6 +42,12 @@ pub data Damaged { file_name: Text, reason: Text }
 
 // The folder has to exist, or a slip in its name would look like a day with nobody mailed.
 pub fn Record.open(take folder: Path, day: Date) -> Record {
+  // It's read under the lock, and an entry that can't be read isn't passed over.
+  claim before io.list_names(_) { io.lock returned _ }
+  claim if succeeds {
+    io.read never failed and json.decode_saved<Entry> never failed
+  }
+
   lock = io.lock("{folder}/")
   var entries = List<Entry>()
   for file_name in io.list_names(folder) {
@@ -83,17 +97,30 @@ fn Entry.has_address_of(self, desk: Desk) -> Bool {
 // Fails if the desk has an entry, so only one run can go on to mail it, even where locks don't
 // work.
 pub fn Record.add(self, entry: Entry) {
-  claim if succeeds { io.save_new returned _ }
+  claim never uses files except [io.save_new]
+  claim if succeeds {
+    any io.save_new(path, saved) returned _ {
+      path == @file_of(entry) and saved == json.encode(entry).bytes
+    }
+  }
 
   io.save_new(@file_of(entry), json.encode(entry))
 }
 
 pub fn Record.confirm(self, entry: Entry) {
+  claim never uses files except [io.save]
+  claim before io.save(path, _, is_durable) { path == @file_of(entry) and is_durable }
+
   io.save(@file_of(entry), json.encode(Entry { ..entry, is_confirmed: true }))
 }
 
 // This lets a later run mail the desk, so it's only for a mail that the relay is known to lack.
-pub fn Record.withdraw(self, entry: Entry) { io.remove(@file_of(entry)) }
+pub fn Record.withdraw(self, entry: Entry) {
+  claim never uses files except [io.remove]
+  claim before io.remove(path, _) { path == @file_of(entry) }
+
+  io.remove(@file_of(entry))
+}
 
 fn Record.file_of(self, entry: Entry) -> Path {
   file_name = "{@day}.{entry.desk}.json"
