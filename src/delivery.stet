@@ -29,6 +29,10 @@ pub fn Outcome.missed(self) -> Int {
 }
 
 pub fn Outcome.is_complete(self) -> Bool {
+  claim result
+    == (@status is :sent | :sent_earlier(_) | :would_send
+      and every finding in @owed { @received.exceptions.has(finding) })
+
   @status is :sent | :sent_earlier(_) | :would_send and @missed() == 0
 }
 
@@ -46,10 +50,38 @@ pub fn mail_desks(
     record.earlier_entry(to, firm.desks) is none and exceptions == routing.owed_to(to, found)
   }
 
+  // That's the mail that's sent, and the entry that's saved for it says so.
+  claim before send_once(_, _, entry, message) {
+    any desk in firm.desks {
+      owed = routing.owed_to(desk, found)
+      record.earlier_entry(desk, firm.desks) is none
+        and identical(message, desk_mail.compose(firm.sender, desk, day, owed))
+        and entry == Entry(desk, entry.at, owed)
+    }
+  }
+
   claim if relay is none { send_once never called }
 
+  // Every desk has an outcome, and it tells the truth.
+  claim result.size == firm.desks.size
+  claim every at, desk in firm.desks {
+    result[at].owed == routing.owed_to(desk, found)
+      and is_truthful(result[at], desk, record.earlier_entry(desk, firm.desks), relay is none)
+  }
+
   var outcomes = List<Outcome>()
-  for desk in firm.desks {
+  for at, desk in firm.desks {
+    invariant outcomes.size == at
+    invariant every done, other in firm.desks[..at] {
+      outcomes[done].owed == routing.owed_to(other, found)
+        and is_truthful(
+          outcomes[done],
+          other,
+          record.earlier_entry(other, firm.desks),
+          relay is none,
+        )
+    }
+
     owed = routing.owed_to(desk, found)
     if record.earlier_entry(desk, firm.desks) is some(entry) {
       outcomes.push(earlier_outcome(desk, owed, entry, found))
@@ -66,6 +98,29 @@ pub fn mail_desks(
   }
 
   outcomes
+}
+
+// An exception counts as received only if it was in a mail that the relay took, and a desk with no
+// entry goes untried only in a dry run, or once the relay has proved unusable.
+spec fn is_truthful(outcome: Outcome, desk: Desk, earlier: Entry?, is_dry_run: Bool) -> Bool {
+  got = outcome.received.exceptions
+  got_what_is_owed = got == Set.of(outcome.owed)
+  outcome.received.desk == desk.name and match outcome.status {
+    :sent | :sent_but_not_recorded(_) => got_what_is_owed and was_tried(desk, outcome)
+    :would_send => got_what_is_owed and is_dry_run and earlier is none
+    :sent_earlier(_) => earlier is some(entry)
+      and entry.is_confirmed
+      and every finding in got { entry.rows.has(finding.cells()) }
+    :not_sent(_) => got.is_empty() and was_tried(desk, outcome)
+    :unconfirmed(_) => got.is_empty() and (earlier is not none or was_tried(desk, outcome))
+    :relay_unusable(_) => got.is_empty() and send_once returned :relay_unusable(_)
+  }
+}
+
+spec fn was_tried(desk: Desk, outcome: Outcome) -> Bool {
+  any send_once(_, _, entry, _) returned status {
+    status == outcome.status and entry == Entry(desk, entry.at, outcome.owed)
+  }
 }
 
 fn earlier_outcome(
@@ -98,6 +153,7 @@ fn send_once(relay: Relay, record: Record, entry: Entry, take message: smtp.Mail
   // There's one try, and it's the kind that asks before it ends the mail.
   claim never uses network except [mail.try_send_smtp_if]
   claim mail.try_send_smtp_if.calls.size <= 1
+  claim before mail.try_send_smtp_if(_, _, handed_over) { identical(handed_over, old message) }
   claim never uses files except [Record.add, Record.confirm, Record.withdraw]
 
   // A run only withdraws an entry that it saved itself, for a mail that the relay is known to lack.
