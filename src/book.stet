@@ -24,8 +24,12 @@ pub type Book {
     if @closes.get(instrument)?.auction is some(auction) { sale.at <= auction }
   }
 
+  // Only a listed instrument has an auction to be late for.
+  claim every instrument in @printed_late { @closes.has(instrument) }
+
 pub fn Book.new(take closes: Map<Text, Close>) -> Book {
   claim identical(result.closes, old closes) and result.last_sales.is_empty()
+  claim result.printed_late.is_empty()
 
   Book { closes }
 }
@@ -38,6 +42,12 @@ pub fn Book.add_print(edit self, instrument: Str, sale: Sale) {
   claim @last_sales.get(instrument) == if is_late or is_earlier { was } else { sale }
   claim every other: Text {
     if other != instrument { @last_sales.get(other) == (old @last_sales).get(other) }
+  }
+
+  // A late print still shows that its instrument traded.
+  claim every other: Text {
+    @printed_late.has(other)
+      == ((old @printed_late).has(other) or (is_late and other == instrument))
   }
 
   if @is_after_auction(instrument, sale.at) {

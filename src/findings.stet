@@ -60,36 +60,77 @@ pub fn Finding.cells(self) -> List<Text> {
 pub fn find(book: Book, stale_after: StaleAfter) -> List<Finding> {
   // A finding's close is the one in the closes file, and its last sale isn't from after the
   // auction.
-  claim every finding in result {
-    finding.official == book.closes.get(finding.instrument)?.official
-      and finding.last_sale == book.last_sales.get(finding.instrument)
+  claim every finding in result { carries_prices(finding, book) }
+
+  // Each kind is found exactly when it's due.
+  claim every finding in result { is_due(finding.kind, book, finding.instrument, stale_after) }
+  claim every instrument: Text, kind: Kind {
+    if is_due(kind, book, instrument, stale_after) { has_finding(result, instrument, kind) }
   }
 
-  // No difference is overlooked.
-  claim every instrument, _ in book.last_sales {
-    if differs(book, instrument) { has_difference(result, instrument) }
+  instruments = instruments_in(book)
+  found = instruments.flat_map(instrument => findings_for(book, instrument, stale_after))
+  prove every instrument in instruments, kind: Kind {
+    if is_due(kind, book, instrument, stale_after) { has_finding(found, instrument, kind) }
   }
+
+  found
+}
+
+fn instruments_in(book: Book) -> List<Text> {
+  claim every instrument: Text { result.has(instrument) == is_in_a_file(book, instrument) }
 
   unlisted = book.last_sales.keys().filter(instrument => not book.closes.has(instrument))
-  instruments = (book.closes.keys() + unlisted).sorted()
-  prove every instrument, _ in book.closes { instruments.has(instrument) }
-  instruments.flat_map(instrument => findings_for(book, instrument, stale_after))
+  (book.closes.keys() + unlisted).sorted()
 }
 
-spec fn differs(book: Book, instrument: Str) -> Bool {
-  book.closes.get(instrument)?.official is some(official)
-    and book.last_sales.get(instrument) is some(sale)
-    and sale.price != official.price
+spec fn is_in_a_file(book: Book, instrument: Str) -> Bool {
+  book.closes.has(instrument)
+    or book.last_sales.has(instrument)
+    or book.printed_late.has(instrument)
 }
 
-spec fn has_difference(findings: [Finding], instrument: Str) -> Bool {
-  any finding in findings {
-    finding.instrument == instrument and finding.kind is :far_from_close
+spec fn carries_prices(finding: Finding, book: Book) -> Bool {
+  finding.official == book.closes.get(finding.instrument)?.official
+    and finding.auction == book.closes.get(finding.instrument)?.auction
+    and finding.last_sale == book.last_sales.get(finding.instrument)
+}
+
+// README.md's table of when each kind is raised.
+spec fn is_due(kind: Kind, book: Book, instrument: Str, stale_after: StaleAfter) -> Bool {
+  is_listed = book.closes.has(instrument)
+  has_last_sale = book.last_sales.has(instrument)
+  has_prints = has_last_sale or book.printed_late.has(instrument)
+  match kind {
+    :far_from_close => book.closes.get(instrument)?.official is some(official)
+      and book.last_sales.get(instrument) is some(sale)
+      and sale.price != official.price
+    :missing_close => is_listed and book.closes.get(instrument)?.official is none
+    :stale_print => book.closes.get(instrument)?.auction is some(auction)
+      and book.last_sales.get(instrument) is some(sale)
+      and nanoseconds(auction) - nanoseconds(sale.at) > stale_after * 1_000_000_000
+    :no_last_sale => has_prints and not has_last_sale
+    :only_in_closes => is_listed and not has_prints
+    :only_in_prints => has_prints and not is_listed
   }
+}
+
+spec fn has_finding(findings: [Finding], instrument: Str, kind: Kind) -> Bool {
+  any finding in findings { finding.instrument == instrument and finding.kind == kind }
 }
 
 fn findings_for(book: Book, instrument: Str, stale_after: StaleAfter) -> List<Finding> {
-  claim differs(book, instrument) == has_difference(result, instrument)
+  claim every finding in result {
+    finding.instrument == instrument and carries_prices(finding, book)
+  }
+
+  claim if is_in_a_file(book, instrument) {
+    every finding in result { is_due(finding.kind, book, instrument, stale_after) }
+  }
+
+  claim every kind: Kind {
+    if is_due(kind, book, instrument, stale_after) { has_finding(result, instrument, kind) }
+  }
 
   close = book.closes.get(instrument)
   Kind.all.filter(kind => applies(kind, book, instrument, stale_after)).map(kind => Finding {
@@ -102,6 +143,8 @@ fn findings_for(book: Book, instrument: Str, stale_after: StaleAfter) -> List<Fi
 }
 
 fn applies(kind: Kind, book: Book, instrument: Str, stale_after: StaleAfter) -> Bool {
+  claim if is_in_a_file(book, instrument) { result == is_due(kind, book, instrument, stale_after) }
+
   close = book.closes.get(instrument) else return kind is :only_in_prints
   last_sale = book.last_sales.get(instrument)
   match kind {
