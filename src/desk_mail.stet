@@ -12,6 +12,7 @@ import ./prices
 pub fn compose(sender: Address, desk: Desk, day: Date, exceptions: [Finding]) -> Mail {
   claim result.to is [only] and only.address == desk.address
   claim result.cc.is_empty() and result.bcc.is_empty()
+  claim result.attachments is [attached] and lists(attached.bytes, exceptions)
 
   count = exceptions.size.with_noun("exception", "exceptions")
   file_name = "exceptions-{day}-{desk.name}.csv"
@@ -26,7 +27,11 @@ pub fn compose(sender: Address, desk: Desk, day: Date, exceptions: [Finding]) ->
     text: "{opening}\n\n{text_table(summary)}\n{closing}\n",
     html: html_body(opening, summary, closing),
     attachments: [
-      Attachment { name: file_name, media_type: "text/csv", bytes: rows(exceptions).into_bytes() },
+      Attachment {
+        name: file_name,
+        media_type: "text/csv",
+        bytes: csv_file(exceptions).into_bytes(),
+      },
     ],
   }
 }
@@ -65,14 +70,38 @@ fn html_body(opening: Str, summary: [SummaryRow], closing: Str) -> Html {
     """
 }
 
-fn rows(exceptions: [Finding]) -> Text {
+const byte_order_mark = "\u{feff}"  // Excel needs this to read a file as UTF-8.
+
+// The file reads back as a header and then a row for each exception, with nothing else.
+spec fn lists(file: [u8], exceptions: [Finding]) -> Bool {
+  file.starts_with(byte_order_mark)
+    and csv.is_written_table(file[byte_order_mark.size..], attached_table(exceptions), ',', true)
+}
+
+fn csv_file(exceptions: [Finding]) -> Text {
+  claim lists(result, exceptions)
+
+  table = attached_table(exceptions)
   var writer = csv.Writer.for_people(',', [:words])
-  writer.write_row(findings.column_names + ["tick_size", "auction_time"])
-  for finding in exceptions {
-    tick_size = finding.official.map(official => prices.format(official.tick_size)) else ""
-    auction_time = finding.auction.map(auction => "{auction}") else ""
-    writer.write_row(finding.cells() + [tick_size, auction_time])
+  for at, row in table {
+    invariant writer.escapes_formulas() and writer.separator_byte() == ','
+    invariant csv.is_written_table(writer.pending_text(), table[..at], ',', true)
+
+    spec before = writer
+    writer.write_row(row)
+    proof csv.written_table_grows(writer.pending_text(), before.pending_text(), table, at, before)
   }
 
-  "\u{feff}{writer.take_text()}"  // Excel needs this mark to read the file as UTF-8.
+  "{byte_order_mark}{writer.take_text()}"
+}
+
+fn attached_table(exceptions: [Finding]) -> List<List<Text>> {
+  claim result.size == exceptions.size + 1 and every row in result { row.size == 8 }
+  claim every at, finding in exceptions { finding.cells().is_prefix_of(result[at + 1]) }
+
+  [findings.column_names + ["tick_size", "auction_time"]] + exceptions.map(finding => {
+    tick_size = finding.official.map(official => prices.format(official.tick_size)) else ""
+    auction_time = finding.auction.map(auction => "{auction}") else ""
+    finding.cells() + [tick_size, auction_time]
+  })
 }

@@ -46,6 +46,12 @@ pub const column_names: List<Text> = [
 
 // Returns a cell for each of `column_names`, which is blank if the finding has no such value.
 pub fn Finding.cells(self) -> List<Text> {
+  claim result.size == column_names.size
+  claim result[0] == @instrument and result[1] == @kind.name
+
+  // The close that's shown is the official one, and no sale stands in for one that's missing.
+  claim result[2] == if @official is some(official) { prices.format(official.price) } else { "" }
+
   [
     @instrument,
     @kind.name,
