@@ -7,6 +7,22 @@ import ./findings { Finding }
 import ./routing
 
 pub fn text(day: Date, firm: Firm, found: [Finding], outcomes: [Outcome]) -> Text {
+  // The report ends with the Unassigned section, which has each exception that no desk got.
+  claim any exceptions_section(title, listed, _, _) returned section {
+    title == "Unassigned" and result.ends_with(section) and every finding in found {
+      listed.has(finding)
+        == (routing.is_exception(firm, finding) and not has_reached(finding, outcomes))
+    }
+  }
+
+  // The rest are in the Assigned section.
+  claim any exceptions_section(title, listed, _, _) returned section {
+    title == "Assigned" and result.contains(section) and every finding in found {
+      listed.has(finding)
+        == (routing.is_exception(firm, finding) and has_reached(finding, outcomes))
+    }
+  }
+
   received = outcomes.map(outcome => outcome.received)
   sections = routing.split_into_sections(firm, found, received)
   total = sections.assigned.size + sections.unassigned.size
@@ -23,6 +39,10 @@ pub fn text(day: Date, firm: Firm, found: [Finding], outcomes: [Outcome]) -> Tex
       finding => why_unassigned(firm, finding),
     ),
   ].join("\n")
+}
+
+spec fn has_reached(finding: Finding, outcomes: [Outcome]) -> Bool {
+  any outcome in outcomes { outcome.received.exceptions.has(finding) }
 }
 
 fn desks_section(outcomes: [Outcome]) -> Text {
@@ -52,6 +72,13 @@ fn exceptions_section(
   last_column: Str,
   last_cell: fn(Finding) -> Text,
 ) -> Text {
+  // Under the title and the columns' names, there's a row for each exception.
+  claim exceptions.is_empty() or any unicode.format_table(rows, _) returned table {
+    result == "{title}: {exceptions.size}\n{table}"
+      and rows.size == exceptions.size + 1
+      and every at, finding in exceptions { finding.cells().is_prefix_of(rows[at + 1]) }
+  }
+
   if exceptions.is_empty() { return "{title}: none\n" }
   var rows: List<List<Text>> = [findings.column_names + [last_column]]
   for finding in exceptions { rows.push(finding.cells() + [last_cell(finding)]) }

@@ -45,6 +45,11 @@ pub fn split_into_sections(firm: Firm, findings: [Finding], received: [Received]
     is_exception(firm, finding) and every mail in received { not mail.exceptions.has(finding) }
   }
 
+  claim every finding in findings {
+    result.assigned.has(finding)
+      == (is_exception(firm, finding) and any mail in received { mail.exceptions.has(finding) })
+  }
+
   exceptions = findings.filter(finding => is_exception(firm, finding))
   Sections {
     assigned: exceptions.filter(finding => was_received(received, finding)),
@@ -53,7 +58,7 @@ pub fn split_into_sections(firm: Firm, findings: [Finding], received: [Received]
 }
 
 // A difference is judged by the desks that pick it, and by the firm's tolerance if none does.
-fn is_exception(firm: Firm, finding: Finding) -> Bool {
+pub fn is_exception(firm: Firm, finding: Finding) -> Bool {
   claim if finding.kind is not :far_from_close { result }
   claim every desk in firm.desks {
     if is_owed(desk, finding) { result }
