@@ -23,6 +23,8 @@ pub data Invalid { message: Text }
 data InvalidRow { reason: Text }
 
 pub fn read_closes(file: Path, day: Date) -> Map<Text, Close> {
+  claim if succeeds { each_row returned _ and CloseRow.to_close never failed }
+
   var closes = Map<Text, Close>()
   each_row<CloseRow>(file, row => {
     if closes.has(row.instrument) {
@@ -38,6 +40,7 @@ pub fn read_closes(file: Path, day: Date) -> Map<Text, Close> {
 // The prints aren't kept, so the file can be of any size.
 pub fn read_prints(file: Path, edit book: Book) {
   claim identical(book.closes, old book.closes)
+  claim if succeeds { each_row returned _ }
 
   each_row<PrintRow>(file, row => {
     book.add_print(row.instrument, Sale { price: row.price, at: row.time })
@@ -45,6 +48,9 @@ pub fn read_prints(file: Path, edit book: Book) {
 }
 
 fn CloseRow.to_close(self, day: Date) -> Close {
+  claim if succeeds { result.official?.price == @close }
+  claim if succeeds and result.official is some(official) { official.tick_size == @tick_size }
+
   auction = if @auction_time is some(text) { parse_auction_time(text, day) } else { none }
   price = @close else return Close { official: none, auction }
   tick_size = @tick_size else fail InvalidRow { reason: "a close needs a tick_size" }
@@ -65,6 +71,13 @@ fn parse_auction_time(text: Str, day: Date) -> Timestamp? {
 }
 
 fn each_row<T: Csv + Owned>(file: Path, handle: fn(T) fails InvalidRow) {
+  // The file is read to its end, and no row that can't be read is passed over.
+  claim if succeeds {
+    io.Reader.each_line returned _
+      and csv.LineReader.add_line never returned :invalid(_)
+      and csv.LineReader.decode never failed
+  }
+
   var rows = csv.named_line_reader(','), has_header = false
   io.reader(file).each_line(line => {
     match rows.add_line(line) {

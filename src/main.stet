@@ -17,6 +17,7 @@ import ./report
 // Only `send_once` sends a mail or changes the record. Opening the record takes its lock.
 claim never uses network except [delivery.send_once]
 claim never uses files except [files.read, io.lock, delivery.send_once]
+claim never uses delivery.send_once except [delivery.mail_desks]
 
 // Reconciles the official closes with the day's last sales, and mails each desk its exceptions.
 data Options {
@@ -46,6 +47,11 @@ fn reading<T: Owned>(file: Path, read: fn() -> T fails inputs.Invalid | io.Error
 }
 
 fn read_book(day: Date, closes: Path, prints: Path) -> Book {
+  claim if succeeds {
+    inputs.read_prints returned _
+      and any inputs.read_closes(_, _) returned listed { identical(result.closes, listed) }
+  }
+
   var book = Book.new(reading(closes, () => inputs.read_closes(closes, day)))
   reading(prints, () => inputs.read_prints(prints, edit book))
   book
@@ -80,6 +86,24 @@ data Finished { report: Text, is_complete: Bool }
 
 fn run(options: Options) -> Finished {
   claim if options.dry_run { delivery.send_once never called }
+  claim if fails { delivery.mail_desks never called }
+  claim delivery.mail_desks.calls.size <= 1
+  claim before Record.open(_, day) { day == options.day }
+
+  // Nobody is mailed until all three files have been read, and then only about what's in them.
+  claim before delivery.mail_desks(_, _, firm, day, found) {
+    day == options.day
+      and any Firm.parse(_) returned parsed { identical(firm, parsed) }
+      and any read_book(_, _, _) returned book { found == findings.find(book, firm.stale_after) }
+  }
+
+  // The report is of that same mailing.
+  claim if succeeds {
+    any delivery.mail_desks(_, _, firm, day, found) returned outcomes {
+      result.report == report.text(day, firm, found, outcomes)
+        and result.is_complete == every outcome in outcomes { outcome.is_complete() }
+    }
+  }
 
   firm = reading(options.desks.path(), () => Firm.parse(io.read(options.desks.path())))
   book = read_book(options.day, options.closes.path(), options.prints.path())
@@ -94,6 +118,15 @@ fn run(options: Options) -> Finished {
 }
 
 fn main() -> u8 {
+  // The report is printed whole, and the exit code is 0 only if no desk is missing anything.
+  claim every run(_) returned finished {
+    result == 3
+      or (io.printed() == finished.report.bytes
+        and result == if finished.is_complete { 0 } else { 1 })
+  }
+
+  claim if result == 2 { delivery.mail_desks never called }
+
   options = cli.read<Options>("reconcile") catch e { return cli.report(e) }
   finished = run(options) catch e {
     return io.report(2, "reconcile: {system.unquoted_line(e.message)}")
