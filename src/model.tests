@@ -1,30 +1,35 @@
 // Compares the whole command with a plain model of the spec, on generated evenings. The model
-// counts prices in cents and times in minutes from the auction, and calls none of the program.
+// counts prices in cents and times in minutes past 15:00 UTC, and calls none of the program.
 import server/scenarios { Checkpoint, mail_relay_address, run_command }
 import ./main
 
 type Name = a | b | c
-type Cents = Int where 100 <= it <= 120
-type Minutes = Int where -4 <= it <= 2
+type Cents = Int where -10 <= it <= 10
+type TickCents = Int where 1 <= it <= 5
+type Minute = Int where 0 <= it <= 6
 type Ticks = Int where 0 <= it <= 3
 
-const tick_cents = 5
-const stale_minutes = 2
-
-type Listing = absent | blank | closed_at(Cents)
-data Print { name: Name, minutes: Minutes, cents: Cents }
+type Listing = closed_at(Cents, tick: TickCents, auction: Minute) | blank(auction: Minute?) | absent
+data Print { name: Name, minute: Minute, cents: Cents }
 data Desk { wish: Wish, tolerance: Ticks }
-data Evening { listings: [Listing; 3], prints: List<Print>, desks: [Desk; 2], fallback: Ticks }
+
+data Evening {
+  listings: [Listing; 3],
+  prints: List<Print>,
+  desks: [Desk; 2],
+  fallback: Ticks,
+  stale_minutes: Minute,
+}
 
 table Wish    | rule: Str {
   everything  | "true"
   only_a      | "instrument = 'a'"
-  differences | "kind = 'far_from_close' and instrument != 'c'"
+  differences | "kind = 'far_from_close' and instrument not in ('c')"
   the_rest    | "kind != 'far_from_close'"
 }
 
-// `close` and `gap`, the cents between it and the last sale, are as the spec defines them.
-data Flag { name: Name, kind: Text, close: Text, gap: Int }
+// `row` has the cells that aren't blank. `gap` is the cents between the close and the last sale.
+data Flag { name: Name, kind: Text, gap: Int, tick: Int, row: Text }
 
 fn wants(wish: Wish, flag: Flag) -> Bool {
   match wish {
@@ -36,31 +41,73 @@ fn wants(wish: Wish, flag: Flag) -> Bool {
 }
 
 fn exceeds(flag: Flag, tolerance: Int) -> Bool {
-  flag.kind != "far_from_close" or flag.gap > tolerance * tick_cents
+  flag.kind != "far_from_close" or flag.gap > tolerance * flag.tick
 }
 
-fn price(cents: Cents) -> Text { "1.{(cents - 100).zero_pad(2)}" }
+fn price(cents: Int) -> Text {
+  "{if cents < 0 { "-" } else { "" }}0.{cents.abs().zero_pad(2)}"
+}
 
-fn flags_of(name: Name, listing: Listing, all_prints: [Print]) -> List<Flag> {
-  prints = all_prints.filter(print => print.name == name)
-  intraday = prints.filter(print => print.minutes <= 0).sorted_by(print => print.minutes)
-  var kinds = List<Text>(), close = "", gap = 0
-  if listing is :closed_at(cents) {
-    close = price(cents)
-    if intraday.last() is some(last) { gap = (Int(last.cents) - cents).abs() }
+fn utc_time(minute: Minute) -> Text { "2027-01-07T15:0{minute}:00Z" }
+
+fn auction_of(listing: Listing) -> Minute? {
+  match listing {
+    :closed_at(_, _, auction) => auction
+    :blank(auction) => auction
+    :absent => none
+  }
+}
+
+fn flags_of(evening: Evening, name: Name) -> List<Flag> {
+  listing = evening.listings[Int(name)]
+  auction = auction_of(listing)
+  prints = evening.prints.filter(print => print.name == name).sorted_by(print => print.minute)
+  last_sale = prints.last_where(print => print.minute <= (auction else 60))
+  var cells = List<Text>(), gap = 0, tick = 1
+  if listing is :closed_at(cents, _, _) { cells.push(price(cents)) }
+  if last_sale is some(sale) {
+    cells.push(price(sale.cents))
+    if listing is :closed_at(cents, tick_cents, _) {
+      (gap, tick) = ((Int(sale.cents) - cents).abs(), tick_cents)
+      var ticks = 0
+      while ticks * tick < gap { ticks += 1 }
+      cells.push(if sale.cents < cents { "-{ticks}" } else { "{ticks}" })
+    }
+
+    cells.push(utc_time(sale.minute))
   }
 
+  var kinds = List<Text>()
   if listing is :absent {
     if prints.size > 0 { kinds.push("only_in_prints") }
   } else {
     if gap > 0 { kinds.push("far_from_close") }
-    if listing is :blank { kinds.push("missing_close") }
-    if intraday.last() is some(last) and last.minutes < -stale_minutes { kinds.push("stale_print") }
-    if prints.size > 0 and intraday.size == 0 { kinds.push("no_last_sale") }
+    if listing is :blank(_) { kinds.push("missing_close") }
+    if last_sale is some(sale)
+        and auction is some(at)
+        and at - sale.minute > evening.stale_minutes {
+      kinds.push("stale_print")
+    }
+
+    if prints.size > 0 and last_sale is none { kinds.push("no_last_sale") }
     if prints.size == 0 { kinds.push("only_in_closes") }
   }
 
-  kinds.map(kind => Flag { name, kind, close, gap })
+  kinds.map(kind => Flag {
+    name,
+    kind,
+    gap,
+    tick,
+    row: "{name.name} {kind} {cells.join(" ")}".trim(),
+  })
+}
+
+fn all_flags(evening: Evening) -> List<Flag> { Name.all.flat_map(name => flags_of(evening, name)) }
+
+fn owed_rows(evening: Evening, desk: Desk) -> List<Text> {
+  all_flags(evening)
+    .filter(flag => wants(desk.wish, flag) and exceeds(flag, desk.tolerance))
+    .map(flag => flag.row)
 }
 
 fn is_unassigned(evening: Evening, flag: Flag) -> Bool {
@@ -70,23 +117,23 @@ fn is_unassigned(evening: Evening, flag: Flag) -> Bool {
 fn closes_file(evening: Evening) -> Text {
   var text = "instrument,close,tick_size,auction_time\n"
   for name in Name.all {
-    close = match evening.listings[Int(name)] {
+    listing = evening.listings[Int(name)]
+    prices = match listing {
       :absent => continue
-      :blank => ""
-      :closed_at(cents) => price(cents)
+      :blank(_) => ","
+      :closed_at(cents, tick, _) => "{price(cents)},{price(tick)}"
     }
 
-    text.add("{name.name},{close},0.05,2027-01-07T16:30:00+01:00\n")
+    auction = auction_of(listing).map(minute => "2027-01-07T16:0{minute}:00+01:00") else ""
+    text.add("{name.name},{prices},{auction}\n")
   }
 
   text
 }
 
 fn prints_file(evening: Evening) -> Text {
-  rows = evening.prints.map(print => {
-    "{print.name.name},2027-01-07T15:{30 + print.minutes}:00Z,{price(print.cents)}\n"
-  })
-
+  rows =
+    evening.prints.map(print => "{print.name.name},{utc_time(print.minute)},{price(print.cents)}\n")
   "instrument,time,price\n{rows.join("")}"
 }
 
@@ -100,22 +147,27 @@ fn desks_file(evening: Evening) -> Text {
   }
 
   """
-    \{"sender": "closes@firm.example", "stale_after_seconds": {stale_minutes * 60},
+    \{"sender": "closes@firm.example", "stale_after_seconds": {evening.stale_minutes * 60},
       "unassigned_tolerance_ticks": {evening.fallback}, "desks": [{entries.join(",")}]}
     """
 }
 
-// Returns the first cells of each row of the table whose header starts with "instrument".
-fn first_cells(text: Str, count: Int) -> List<Text> {
-  rows = (text.cut_text("instrument").1 else return []).replace("\"", "").lines()
-  rows[1..].filter(row => not row.is_blank()).map(row => {
-    cells = if row.has(',') { row.split(',').list() } else { row.words().list() }
-    cells[..count].join(" ")
-  })
+// Returns the lines under the first header in `text` that starts with "instrument".
+fn table_lines(text: Str) -> List<Text> {
+  lines = (text.cut_text("instrument").1 else return []).replace("\"", "").lines()
+  lines[1..].filter(line => not line.is_blank()).map(line => "{line}")
+}
+
+fn attached_rows(body: Str) -> List<Text> {
+  table_lines(body).map(line => line.split(',').list()[..6].filter(cell => cell != "").join(" "))
+}
+
+// Returns a section's rows, with one space between their words.
+fn report_rows(section: Str) -> List<Text> {
+  table_lines(section).map(line => line.words().list().join(" "))
 }
 
 test "the mails and the unassigned section match the model" (evening: Evening) with scenarios {
-  flags = Name.all.flat_map(name => flags_of(name, evening.listings[Int(name)], evening.prints))
   files: [(Str, [u8])] = [
     ("c", closes_file(evening)),
     ("p", prints_file(evening)),
@@ -128,14 +180,13 @@ test "the mails and the unassigned section match the model" (evening: Evening) w
     run = run_command("--day 2027-01-07 --closes c --prints p --desks d --record r --relay {relay}")
     expect run.exit_code == 0
     for at, desk in evening.desks {
-      owed = flags.filter(flag => wants(desk.wish, flag) and exceeds(flag, desk.tolerance))
       expect Checkpoint {}.outgoing_calls("MAIL d{at}@firm.example")
-          .map(mail => first_cells(mail.body, 3))
-        == [owed.map(flag => "{flag.name.name} {flag.kind} {flag.close}")]
+          .map(mail => attached_rows(mail.body))
+        == [owed_rows(evening, desk)]
     }
 
-    unassigned = flags.filter(flag => is_unassigned(evening, flag))
-    expect run.stdout.cut_text("Unassigned").1.map(section => first_cells(section, 2))
-      == unassigned.map(flag => "{flag.name.name} {flag.kind}")
+    unassigned = all_flags(evening).filter(flag => is_unassigned(evening, flag))
+    expect run.stdout.cut_text("Unassigned").1.map(section => report_rows(section))
+      == unassigned.map(flag => "{flag.row} no rule picks it")
   })
 }
