@@ -1,6 +1,9 @@
 // Compares the whole command with a plain model of the spec, on generated evenings. The model
 // counts prices in cents and times in minutes past 15:00 UTC, and calls none of the program.
-import server/scenarios { Checkpoint, mail_relay_address, run_command }
+import server/scenarios {
+  Checkpoint, CommandResult, checkpoint, mail_relay_address, power_loss, run_command,
+  set_disk_fault, set_peer, write_file,
+}
 import ./main
 
 type Name = a | b | c
@@ -11,12 +14,16 @@ type Ticks = Int where 0 <= it <= 3
 
 type Listing = closed_at(Cents, tick: TickCents, auction: Minute) | blank(auction: Minute?) | absent
 data Print { name: Name, minute: Minute, cents: Cents }
-data Desk { wish: Wish, tolerance: Ticks }
+type Mailbox = x | y | z
+data Desk { mailbox: Mailbox, has_capital: Bool, wish: Wish, tolerance: Ticks }
+
+// The desk in slot n is named dn.
+type Slot = Int where 0 <= it <= 2
 
 data Evening {
   listings: [Listing; 3],
   prints: List<Print>,
-  desks: [Desk; 2],
+  desks: [Desk?; 3],
   fallback: Ticks,
   stale_minutes: Minute,
 }
@@ -110,8 +117,127 @@ fn owed_rows(evening: Evening, desk: Desk) -> List<Text> {
     .map(flag => flag.row)
 }
 
-fn is_unassigned(evening: Evening, flag: Flag) -> Bool {
-  not evening.desks.any(desk => wants(desk.wish, flag)) and exceeds(flag, evening.fallback)
+type Change =
+  | add_print(Print)
+  | relist(Name, Listing)
+  | replace_desk(Slot, Desk?)
+  | readdress(Slot, Mailbox, has_capital: Bool)
+  | set_tolerance(Slot, Ticks)
+  | swap_names(Slot, Slot)
+  | shift_names
+
+fn Evening.apply(edit self, change: Change) {
+  match change {
+    :add_print(print) => @prints.push(print)
+    :relist(name, listing) => @listings[Int(name)] = listing
+    :replace_desk(slot, desk) => @desks[slot] = desk
+    :readdress(slot, mailbox, has_capital) =>
+      @desks[slot] = @desks[slot].map(desk => Desk { ..desk, mailbox, has_capital })
+    :set_tolerance(slot, tolerance) =>
+      @desks[slot] = @desks[slot].map(desk => Desk { ..desk, tolerance })
+    :swap_names(one, other) => @desks.swap(one, other)
+    :shift_names => @desks = [@desks[2], @desks[0], @desks[1]]
+  }
+}
+
+// `status` is how the report describes a desk that no earlier run has mailed.
+table Conditions | status: Str   | relay: scenarios.PeerResponse {
+  all_is_well    | "sent"        | :ok
+  reply_is_lost  | "UNCONFIRMED" | :drop
+  dry_run        | "would"       | :ok
+  relay_is_down  | "NOT"         | :down
+  relay_defers   | "NOT"         | :status(451)
+  relay_refuses  | "NOT"         | :status(550)
+  disk_is_full   | "NOT"         | :ok
+}
+
+// The power is cut, and the files are changed, before the run starts.
+data Run { cuts_power: Bool, changes: List<Change>, conditions: Conditions } where changes.size <= 3
+type Runs = List<Run> where it.size <= 4
+
+// A mail that has reached the relay. The model keeps one for each desk's name.
+data Mailed { mailbox: Mailbox, rows: List<Text>, is_confirmed: Bool }
+
+// A mail is a desk's if it has its name, or if it went to its mailbox for a desk that has changed.
+fn earlier_mail(mailed: [Mailed?], evening: Evening, slot: Int, desk: Desk) -> Mailed? {
+  if mailed[slot] is some(mail) { return mail }
+  for other in 0..3 {
+    mail = mailed[other] else continue
+    if mail.mailbox == desk.mailbox and evening.desks[other]?.mailbox != mail.mailbox {
+      return mail
+    }
+  }
+
+  none
+}
+
+// What a run is seen to do. `desks` has the first four words of each row of the report's first
+// table.
+data Seen {
+  mails: List<(Text, List<Text>)> = [],
+  desks: List<Text> = [],
+  assigned: List<Text> = [],
+  unassigned: List<Text> = [],
+  exit_code: Int = 0,
+}
+
+fn predict(evening: Evening, conditions: Conditions, edit mailed: [Mailed?; 3]) -> Seen {
+  before = copy mailed
+  var seen = Seen {}, received = List<(Text, List<Text>)>()
+  for slot, occupant in evening.desks {
+    desk = occupant else continue
+    owed = owed_rows(evening, desk)
+    var status = conditions.status, got = List<Text>()
+    if earlier_mail(before, evening, slot, desk) is some(mail) {
+      status = if mail.is_confirmed { "already" } else { "UNCONFIRMED" }
+      if mail.is_confirmed { got = mail.rows }
+    } else {
+      if conditions is :all_is_well | :dry_run { got = owed }
+      if conditions is :all_is_well | :reply_is_lost {
+        seen.mails.push((address(desk), owed))
+        mailed[slot] = Mailed {
+          mailbox: desk.mailbox,
+          rows: owed,
+          is_confirmed: conditions is :all_is_well,
+        }
+      }
+    }
+
+    missed = owed.count(row => not got.has(row))
+    if missed > 0 or status is "NOT" | "UNCONFIRMED" { seen.exit_code = 1 }
+    seen.desks.push("d{slot} {owed.size} {missed} {status}")
+    received.push(("d{slot}", got))
+  }
+
+  for flag in all_flags(evening) {
+    if not is_exception(evening, flag) { continue }
+    got_it = received.filter(((_, rows)) => rows.has(flag.row)).map(((name, _)) => name)
+    if got_it.is_empty() {
+      seen.unassigned.push("{flag.row} {why_unassigned(evening, flag)}")
+    } else {
+      seen.assigned.push("{flag.row} {got_it.join(", ")}")
+    }
+  }
+
+  seen
+}
+
+fn is_exception(evening: Evening, flag: Flag) -> Bool {
+  judges = evening.desks.filter_map(desk => desk).filter(desk => wants(desk.wish, flag))
+  exceeds(flag, judges.map(desk => Int(desk.tolerance)).min() else evening.fallback)
+}
+
+fn why_unassigned(evening: Evening, flag: Flag) -> Text {
+  var names = List<Text>()
+  for slot, occupant in evening.desks {
+    if occupant is some(desk) and owed_rows(evening, desk).has(flag.row) { names.push("d{slot}") }
+  }
+
+  if names.is_empty() { "no rule picks it" } else { "hasn't reached {names.join(", ")}" }
+}
+
+fn address(desk: Desk) -> Text {
+  "{desk.mailbox.name}@{if desk.has_capital { "Firm" } else { "firm" }}.example"
 }
 
 fn closes_file(evening: Evening) -> Text {
@@ -139,9 +265,10 @@ fn prints_file(evening: Evening) -> Text {
 
 fn desks_file(evening: Evening) -> Text {
   var entries = List<Text>()
-  for at, desk in evening.desks {
+  for slot, occupant in evening.desks {
+    desk = occupant else continue
     entries.push("""
-      \{"name": "d{at}", "address": "d{at}@firm.example",
+      \{"name": "d{slot}", "address": "{address(desk)}",
         "tolerance_ticks": {desk.tolerance}, "rule": "{desk.wish.rule}"}
       """)
   }
@@ -167,26 +294,69 @@ fn report_rows(section: Str) -> List<Text> {
   table_lines(section).map(line => line.words().list().join(" "))
 }
 
-test "the mails and the unassigned section match the model" (evening: Evening) with scenarios {
-  files: [(Str, [u8])] = [
-    ("c", closes_file(evening)),
-    ("p", prints_file(evening)),
-    ("d", desks_file(evening)),
-    ("r/README", ""),
-  ]
+fn observe(evening: Evening, conditions: Conditions) -> Seen {
+  write_file("c", closes_file(evening))
+  write_file("p", prints_file(evening))
+  write_file("d", desks_file(evening))
+  options = "--day 2027-01-07 --closes c --prints p --desks d --record r"
+  relay = mail_relay_address("relay")
+  set_peer("relay", conditions.relay, optional: true)
+  if conditions is :disk_is_full { set_disk_fault(:full, optional: true) }
+  since = checkpoint()
+  run = run_command(
+    "{options} --relay {relay} {if conditions is :dry_run { "--dry-run" } else { "" }}"
+  )
+  set_disk_fault(:ok)
 
-  scenarios.run(main.main, autostart: false, files: files, () => {
-    relay = mail_relay_address("relay")
-    run = run_command("--day 2027-01-07 --closes c --prints p --desks d --record r --relay {relay}")
-    expect run.exit_code == 0
-    for at, desk in evening.desks {
-      expect Checkpoint {}.outgoing_calls("MAIL d{at}@firm.example")
-          .map(mail => attached_rows(mail.body))
-        == [owed_rows(evening, desk)]
+  [_, desks, assigned, unassigned] =
+    run.stdout.split_text("\n\n").list() else panic("no report: {run}")
+  Seen {
+    mails: since.outgoing_calls("MAIL").map(mail => (recipient(mail), attached_rows(mail.body))),
+    desks: desks.lines()[1..].map(line => line.words().list()[..4].join(" ").trim_chars(",")),
+    assigned: report_rows(assigned),
+    unassigned: report_rows(unassigned),
+    exit_code: run.exit_code,
+  }
+}
+
+fn recipient(mail: scenarios.OutgoingCall) -> Text { mail.text.words().get(1) else "" }
+
+fn shares_a_mailbox(evening: Evening) -> Bool {
+  Mailbox.all.any(mailbox => evening.desks.count(desk => desk?.mailbox == mailbox) > 1)
+}
+
+fn compare_runs(first: Evening, runs: [Run]) {
+  scenarios.run(main.main, autostart: false, files: [("r/README", "")], () => {
+    var evening = first, mailed: [Mailed?; 3] = [none, none, none], has_shared = false
+    for run in runs {
+      if run.cuts_power { power_loss() }
+      for change in run.changes { evening.apply(change) }
+      has_shared = has_shared or shares_a_mailbox(evening)
+      expect observe(evening, run.conditions) == predict(evening, run.conditions, edit mailed)
     }
 
-    unassigned = all_flags(evening).filter(flag => is_unassigned(evening, flag))
-    expect run.stdout.cut_text("Unassigned").1.map(section => report_rows(section))
-      == unassigned.map(flag => "{flag.row} no rule picks it")
+    // These don't rely on the model's idea of which desk is which.
+    mails = Checkpoint {}.outgoing_calls("MAIL")
+    for slot in 0..3 {
+      expect mails.count(mail => mail.header("subject").contains("d{slot}:")) <= 1
+    }
+
+    expect has_shared or Set.of(mails.map(mail => recipient(mail).lower_ascii())).size == mails.size
   })
+}
+
+const plain_run = Run { cuts_power: false, changes: [], conditions: :all_is_well }
+
+with scenarios
+
+test "the mails and the report match the model" (evening: Evening) {
+  compare_runs(evening, [plain_run])
+}
+
+test "so do reruns, whatever has failed or been changed" (
+  evening: Evening,
+  first: Conditions,
+  reruns: Runs,
+) {
+  compare_runs(evening, [Run { ..plain_run, conditions: first }] + reruns + [plain_run])
 }
