@@ -1,4 +1,5 @@
 """A small SMTP relay on the loopback address, for the scripts in this folder."""
+import base64
 import email
 import email.policy
 import socketserver
@@ -6,12 +7,17 @@ import threading
 
 
 class Relay(socketserver.ThreadingTCPServer):
+    """Offers STARTTLS if it has a `tls` context, and demands a login if it has one, as (user, password)."""
+
     daemon_threads = True
 
-    def __init__(self):
+    def __init__(self, tls=None, login=None):
         super().__init__(("127.0.0.1", 0), Session)
         self.address = "127.0.0.1:%d" % self.server_address[1]
+        self.tls, self.login = tls, login
         self.connections = 0
+        self.in_the_clear = set()  # the verbs of the commands that came without TLS
+        self.logins = []  # each (user, password) that was tried
         self.accepted = []  # (recipient, bytes)
         self.deferring = set()  # recipients whose mail is deferred once all of it has arrived
         threading.Thread(target=self.serve_forever, daemon=True).start()
@@ -24,24 +30,50 @@ class Relay(socketserver.ThreadingTCPServer):
         return email.message_from_bytes(data, policy=email.policy.default)
 
 
-class Session(socketserver.StreamRequestHandler):
+class Session(socketserver.BaseRequestHandler):
     def handle(self):
         self.server.connections += 1
-        self.reply("220 ready")
-        for line in self.rfile:
-            if line.startswith(b"RCPT"):
-                self.recipient = line.decode().split("<")[1].split(">")[0]
-            if line.startswith(b"QUIT"):
-                return
-            if line.startswith(b"DATA"):
-                self.receive_mail()
-            else:
-                self.reply("250 ok")
+        self.lines = self.request.makefile("rb")
+        self.is_encrypted, self.may_send = False, self.server.login is None
+        try:
+            self.reply("220 ready")
+            while line := self.lines.readline().decode():
+                verb = line.split()[0]
+                if not self.is_encrypted:
+                    self.server.in_the_clear.add(verb)
+                if verb == "QUIT":
+                    return
+                self.answer(verb, line)
+        except OSError:
+            pass  # The program hung up, or didn't trust the certificate.
+
+    def answer(self, verb, line):
+        if verb == "EHLO":
+            offers = ["STARTTLS"] if self.server.tls and not self.is_encrypted else []
+            offers += ["AUTH PLAIN"] if self.server.login else []
+            self.reply("".join(f"250-{offer}\r\n" for offer in ["relay", *offers]) + "250 HELP")
+        elif verb == "STARTTLS":
+            self.reply("220 go on")
+            self.request = self.server.tls.wrap_socket(self.request, server_side=True)
+            self.lines, self.is_encrypted = self.request.makefile("rb"), True
+        elif verb == "AUTH":
+            login = tuple(base64.b64decode(line.split()[2]).decode().split("\0")[1:])
+            self.server.logins.append(login)
+            self.may_send = login == self.server.login
+            self.reply("235 welcome" if self.may_send else "535 5.7.8 wrong password")
+        elif not self.may_send:
+            self.reply("530 5.7.0 log in first")
+        elif verb == "DATA":
+            self.receive_mail()
+        else:
+            if verb == "RCPT":
+                self.recipient = line.split("<")[1].split(">")[0]
+            self.reply("250 ok")
 
     def receive_mail(self):
         self.reply("354 go on")
         lines = []
-        for line in self.rfile:
+        for line in self.lines:
             if line != b".\r\n":
                 lines.append(line.removeprefix(b"."))
             elif self.recipient in self.server.deferring:
@@ -51,4 +83,4 @@ class Session(socketserver.StreamRequestHandler):
                 return self.reply("250 queued")
 
     def reply(self, text):
-        self.wfile.write(text.encode() + b"\r\n")
+        self.request.sendall(text.encode() + b"\r\n")
