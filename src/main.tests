@@ -12,6 +12,7 @@ const desks_file: [u8] = embed "../example/desks.json"
 const inputs_options = "--closes closes.csv --prints prints.csv --desks desks.json --record record"
 
 const desk_names: List<Text> = ["equities", "oil", "control"]
+const instruments_owed: List<List<Text>> = [["ACME", "QUIET"], ["OIL.A", "OIL.B"], ["OIL.A"]]
 
 with scenarios
 
@@ -21,6 +22,11 @@ fn mails_to(desk: Str) -> List<OutgoingCall> {
 }
 
 fn mail_counts() -> List<Int> { desk_names.map(desk => mails_to(desk).size) }
+
+fn instruments_in(call: OutgoingCall) -> List<Text> {
+  instruments: List<Text> = ["ACME", "BOLT", "OIL.A", "OIL.B", "QUIET", "ZED"]
+  instruments.filter(name => call.contains("\n{name},"))
+}
 
 fn unassigned_section(run: CommandResult) -> Text {
   run.stdout.cut_text("\nUnassigned: ").1 else panic("every report has that section")
@@ -74,10 +80,7 @@ test "each desk gets one mail, with only its own exceptions" {
   with_tool(() => {
     _ = reconcile()
     expect mail_counts() == [1, 1, 1]
-    instruments = ["ACME", "BOLT", "OIL.A", "OIL.B", "QUIET", "ZED"]
-    expect desk_names.map(
-      desk => instruments.filter(name => mails_to(desk)[0].contains("\n{name},"))
-    ) == [["ACME", "QUIET"], ["OIL.A", "OIL.B"], ["OIL.A"]]
+    expect desk_names.map(desk => instruments_in(mails_to(desk)[0])) == instruments_owed
   })
 }
 
@@ -203,7 +206,9 @@ test "whatever fails, no desk is mailed twice and no exception is lost" {
     _ = simulate(() => reconcile())
     last = reconcile()
     wait(1m)  // In case the relay is still at work on a mail.
-    for desk in desk_names {
+    for at, desk in desk_names {
+      // A mail from a file that was read only in part would have other rows.
+      expect mails_to(desk).all(call => instruments_in(call) == instruments_owed[at])
       count = mails_to(desk).size
       row = last.stdout.lines().first_where(line => line.starts_with(desk)) else ""
       expect if row.contains("UNCONFIRMED") { count <= 1 } else { count == 1 }

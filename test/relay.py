@@ -2,6 +2,7 @@
 import base64
 import email
 import email.policy
+import socket
 import socketserver
 import threading
 
@@ -21,6 +22,10 @@ class Relay(socketserver.ThreadingTCPServer):
         self.accepted = []  # (recipient, bytes)
         self.deferring = set()  # recipients whose mail is deferred once all of it has arrived
         threading.Thread(target=self.serve_forever, daemon=True).start()
+
+    def on_accepted(self, recipient):
+        """Returns the reply to a mail that has been kept, or None to hang up."""
+        return "250 queued"
 
     def recipients(self):
         return [recipient for recipient, _ in self.accepted]
@@ -80,7 +85,8 @@ class Session(socketserver.BaseRequestHandler):
                 return self.reply("451 try later")
             else:
                 self.server.accepted.append((self.recipient, b"".join(lines)))
-                return self.reply("250 queued")
+                reply = self.server.on_accepted(self.recipient)
+                return self.reply(reply) if reply else self.request.shutdown(socket.SHUT_RDWR)
 
     def reply(self, text):
         self.request.sendall(text.encode() + b"\r\n")
