@@ -68,6 +68,10 @@ pub fn is_exception(firm: Firm, finding: Finding) -> Bool {
     result == finding.is_exception(firm.unassigned_tolerance)
   }
 
+  claim if result and any desk in firm.desks { desk.rule.picks(finding) } {
+    any desk in firm.desks { is_owed(desk, finding) }
+  }
+
   if firm.desks.any(desk => desk.rule.picks(finding)) {
     firm.desks.any(desk => is_owed(desk, finding))
   } else {
