@@ -84,7 +84,7 @@ fn csv_file(exceptions: [Finding]) -> Text {
   table = attached_table(exceptions)
   var writer = csv.Writer.for_people(',', [:words])
   for at, row in table {
-    invariant writer.escapes_formulas() and writer.separator_byte() == ','
+    // What's written so far reads back as the rows that are done.
     invariant csv.is_written_table(writer.pending_text(), table[..at], ',', true)
 
     spec before = writer

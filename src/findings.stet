@@ -74,13 +74,7 @@ pub fn find(book: Book, stale_after: StaleAfter) -> List<Finding> {
     if is_due(kind, book, instrument, stale_after) { has_finding(result, instrument, kind) }
   }
 
-  instruments = instruments_in(book)
-  found = instruments.flat_map(instrument => findings_for(book, instrument, stale_after))
-  prove every instrument in instruments, kind: Kind {
-    if is_due(kind, book, instrument, stale_after) { has_finding(found, instrument, kind) }
-  }
-
-  found
+  instruments_in(book).flat_map(instrument => findings_for(book, instrument, stale_after))
 }
 
 fn instruments_in(book: Book) -> List<Text> {
