@@ -58,19 +58,41 @@ it, or else under **Unassigned** with the reason. Those are for the analyst to f
   corrected after the desk was mailed.
 
 ## What's proved, and what's tested
-Proved:
-- No print changes an official close, and none from after the auction becomes a last sale. Each
-  exception carries the close that was read from the closes file.
-- A desk is owed a difference that its rule picks exactly when it's greater than the desk's
-  tolerance, and no difference between a close and a last sale is overlooked.
-- A desk's mail is written from just the exceptions that it's owed, and addressed to it alone.
-- Every exception is in a mail that's counted as received, or in the unassigned list.
-- No mail is written for a desk that was in the record when the run opened it. A dry run sends
-  nothing and writes no entry.
+Proved, with where each proof stops:
+- **Closes.** No print changes an official close, and none from after the auction becomes a last
+  sale. The close in an exception's row is the one that was read from the closes file. Reading a
+  price, and writing it as text, are only tested.
+- **Kinds.** Given the closes and the last sales, each of the six kinds is found exactly when the
+  table above says. A desk is owed a difference that its rule picks exactly when it's greater than
+  the desk's tolerance. What a rule picks is only tested.
+- **Mails.** A desk's mail is addressed to it alone, and its attachment reads back as one row for
+  each exception that it's owed, and no others. The subject and the summary table are only tested.
+- **Nothing is lost.** Every desk has an outcome. An exception counts as received only if it was in
+  a mail that the relay took, or is in a confirmed entry from an earlier run, or this is a dry run.
+  The printed report has a row for every exception: under Assigned if it was received, and
+  otherwise under Unassigned. Laying out those rows, and the report's table of desks, are only
+  tested.
+- **Never twice, step by step.** The mail library is told to end a mail only once its entry has been
+  saved as a new file. An entry is confirmed only if the relay took the mail, and withdrawn only by
+  the run that saved it, if the library says that the relay lacks the mail. No mail is written for
+  a desk whose name was in the record when the run opened it, or whose address was, whatever its
+  capitals, unless two desks share that address. That these steps add up to "never twice" from one
+  run to the next is only tested, as are finding and reading the day's entries, and that the library
+  keeps its word.
+- **Bad input.** Nobody is mailed until all three files have been read, with no unreadable row passed
+  over. Exit code 2 means that nobody was mailed. A run that prints its report exits with 0 only if
+  every desk has received all that it's owed. A dry run sends nothing and writes no entry.
 
-Only tested:
-- That no desk is mailed twice, and that a mail counts as received only if the relay took it. The
-  tests simulate kills, power cuts, a failing disk, lost replies and runs that overlap.
-- Reading the files, what a rule picks, finding the other five kinds, and the text of the mails and
-  the report. The whole command is compared with a plain model, on generated evenings.
+The proofs don't show that a run finishes, or never panics. That a rule has an answer for each
+exception is checked at run time, as are the limits on the values in the files.
+
+How the rest is tested:
+- The whole command is compared with a plain model, on generated evenings of up to six runs. Between
+  runs the prices change, desks are added, renamed, readdressed and removed, and the power is cut.
+  During them the relay may be down, defer, refuse or lose its reply, or the disk may be full.
+- Simulations kill a run, cut the power, fail the disk and lose replies partway through, and have
+  runs overlap.
+- Scripts run the built program against a relay on a real socket. They try STARTTLS with a login and
+  a private root, impostors, a wrong password, and a relay that keeps a mail without saying so. They
+  need `python3` and `openssl`.
 - Size: 2 million prints for 20,000 instruments take a second or two, and about 30 MB.
