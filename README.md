@@ -60,13 +60,14 @@ it, or else under **Unassigned** with the reason. Those are for the analyst to f
 ## What's proved, and what's tested
 Proved, with where each proof stops:
 - **Closes.** No print changes an official close, and none from after the auction becomes a last
-  sale. The close in an exception's row is the one that was read from the closes file. Reading a
-  price, and writing it as text, are only tested.
+  sale. The close in an exception's row is the one that was read from the closes file. Reading the
+  files' values, and writing a price as text, are only tested.
 - **Kinds.** Given the closes and the last sales, each of the six kinds is found exactly when the
   table above says. A desk is owed a difference that its rule picks exactly when it's greater than
   the desk's tolerance. What a rule picks is only tested.
 - **Mails.** A desk's mail is addressed to it alone, and its attachment reads back as one row for
-  each exception that it's owed, and no others. The subject and the summary table are only tested.
+  each exception that it's owed, and no others. The subject and the summary table are only tested,
+  and so is that the mail arrives when the relay works.
 - **Nothing is lost.** Every desk has an outcome. An exception counts as received only if it was in
   a mail that the relay took, or is in a confirmed entry from an earlier run, or this is a dry run.
   The printed report has a row for every exception: under Assigned if it was received, and
@@ -81,7 +82,7 @@ Proved, with where each proof stops:
   keeps its word.
 - **Bad input.** Nobody is mailed until all three files have been read, with no unreadable row passed
   over. Exit code 2 means that nobody was mailed. A run that prints its report exits with 0 only if
-  every desk has received all that it's owed. A dry run sends nothing and writes no entry.
+  all that each desk is owed counts as received. A dry run sends nothing and writes no entry.
 
 The proofs don't show that a run finishes, or never panics. That a rule has an answer for each
 exception is checked at run time, as are the limits on the values in the files.

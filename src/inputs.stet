@@ -76,6 +76,7 @@ fn each_row<T: Csv + Owned>(file: Path, handle: fn(T) fails InvalidRow) {
     io.Reader.each_line returned _
       and csv.LineReader.add_line never returned :invalid(_)
       and csv.LineReader.decode never failed
+      and last csv.LineReader.is_mid_row returned false
   }
 
   var rows = csv.named_line_reader(','), has_header = false

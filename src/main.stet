@@ -118,6 +118,12 @@ fn run(options: Options) -> Finished {
 }
 
 fn main() -> u8 {
+  // A valid command line is always carried out, just as it was given.
+  claim run called or cli.read<Options> failed _
+  claim before run(options) {
+    any cli.read<Options> returned given { identical(options, given) }
+  }
+
   // The report is printed whole, and the exit code is 0 only if no desk is missing anything.
   claim every run(_) returned finished {
     result == 3

@@ -31,6 +31,9 @@ pub fn Entry.new(desk: Desk, at: Moment, exceptions: [Finding]) -> Entry {
 // Returns the findings that were in the mail, with the prices that they have now.
 pub fn Entry.mailed(self, found: [Finding]) -> List<Finding> {
   claim every finding in result { @rows.has(finding.cells()) }
+  claim every finding in found {
+    if @rows.has(finding.cells()) { result.has(finding) }
+  }
 
   found.filter(finding => @rows.has(finding.cells()))
 }
