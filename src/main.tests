@@ -110,6 +110,32 @@ test "an exception that comes up after its desk was mailed is unassigned" {
   })
 }
 
+test "a desk whose address is corrected hasn't got the mail that went to the wrong one" {
+  with_tool(() => {
+    write_file("desks.json", desks_file.replace("oil@", "oli@"))
+    _ = reconcile()
+    write_file("desks.json", desks_file)
+    again = reconcile()
+    expect again.exit_code == 1
+    expect unassigned_section(again).lines()[2].words().list().join(" ")
+      == "OIL.B stale_print 61.20 61.20 0 2027-01-07T16:00:00Z hasn't reached oil"
+    expect mail_counts() == [1, 0, 1]
+  })
+}
+
+test "a desk that takes another's name hasn't got that desk's mail" {
+  with_tool(() => {
+    _ = reconcile()
+    renamed = desks_file.replace(`"oil"`, `"energy"`)
+    write_file("desks.json", renamed.replace(`"control"`, `"oil"`).replace("control@", "gas@"))
+    again = reconcile()
+    expect again.exit_code == 1
+    expect again.stdout.lines()
+      .any(line => line.starts_with("OIL.A ") and line.ends_with("  energy"))
+    expect mail_counts() == [1, 1, 1] and mails_to("gas").is_empty()
+  })
+}
+
 test "a mail that the relay didn't take is sent by the next run" {
   with_tool(() => {
     set_peer("relay", each(:down, :status(451), :status(550)))
