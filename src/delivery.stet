@@ -100,8 +100,9 @@ pub fn mail_desks(
   outcomes
 }
 
-// An exception counts as received only if it was in a mail that the relay took, and a desk with no
-// entry goes untried only in a dry run, or once the relay has proved unusable.
+// An exception counts as received only if it was in a mail that the relay took for the desk's own
+// address. A desk with no entry goes untried only in a dry run, or once the relay has proved
+// unusable.
 spec fn is_truthful(outcome: Outcome, desk: Desk, earlier: Entry?, is_dry_run: Bool) -> Bool {
   got = outcome.received.exceptions
   got_what_is_owed = got == Set.of(outcome.owed)
@@ -110,6 +111,7 @@ spec fn is_truthful(outcome: Outcome, desk: Desk, earlier: Entry?, is_dry_run: B
     :would_send => got_what_is_owed and is_dry_run and earlier is none
     :sent_earlier(_) => earlier is some(entry)
       and entry.is_confirmed
+      and record.went_to(entry, desk)
       and every finding in got { entry.rows.has(finding.cells()) }
     :not_sent(_) => got.is_empty() and was_tried(desk, outcome)
     :unconfirmed(_) => got.is_empty() and (earlier is not none or was_tried(desk, outcome))

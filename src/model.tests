@@ -325,6 +325,24 @@ fn shares_a_mailbox(evening: Evening) -> Bool {
   Mailbox.all.any(mailbox => evening.desks.count(desk => desk?.mailbox == mailbox) > 1)
 }
 
+// Checks the report against what the relay has taken for each desk's mailbox, without relying on
+// the model's idea of which desk is which.
+fn expect_credit_only_for_real_mail(evening: Evening, seen: Seen) {
+  for slot, occupant in evening.desks {
+    desk = occupant else continue
+    mails = Checkpoint {}.outgoing_calls("MAIL")
+      .filter(mail => recipient(mail).equals_no_case_ascii(address(desk)))
+    got = mails.flat_map(mail => attached_rows(mail.body))
+    for line in seen.assigned.filter(line => line.contains(" d{slot}")) {
+      expect got.any(row => line.starts_with("{row} "))
+    }
+
+    if seen.exit_code == 0 {
+      expect not mails.is_empty() and owed_rows(evening, desk).all(row => got.has(row))
+    }
+  }
+}
+
 fn compare_runs(first: Evening, runs: [Run]) {
   scenarios.run(main.main, autostart: false, files: [("r/README", "")], () => {
     var evening = first, mailed: [Mailed?; 3] = [none, none, none], has_shared = false
@@ -332,7 +350,9 @@ fn compare_runs(first: Evening, runs: [Run]) {
       if run.cuts_power { power_loss() }
       for change in run.changes { evening.apply(change) }
       has_shared = has_shared or shares_a_mailbox(evening)
-      expect observe(evening, run.conditions) == predict(evening, run.conditions, edit mailed)
+      seen = observe(evening, run.conditions)
+      expect seen == predict(evening, run.conditions, edit mailed)
+      if run.conditions is not :dry_run { expect_credit_only_for_real_mail(evening, seen) }
     }
 
     // These don't rely on the model's idea of which desk is which.

@@ -89,7 +89,7 @@ pub fn Record.earlier_entry(self, desk: Desk, all_desks: [Desk]) -> Entry? {
   })
 }
 
-spec fn went_to(entry: Entry, desk: Desk) -> Bool {
+pub spec fn went_to(entry: Entry, desk: Desk) -> Bool {
   entry.address.bytes.equals_no_case_ascii(desk.address.as_str())
 }
 
