@@ -6,12 +6,13 @@
 - **Whose tolerance applies when no desk wants an instrument's differences?** Here the desks file can give one. It's 0 otherwise, so that any such difference is listed as unassigned.
 - **What if a run can't tell whether the relay took a mail?** "Never twice" wins. The desk isn't mailed again, and the exceptions that no other desk got are listed as unassigned.
 - **What if the files are corrected after a desk was mailed?** Again "never twice" wins, and the new or changed exceptions that reach no other desk are listed as unassigned.
-- **What if a desk's name and its address now belong to two different desks?** Either could be the one that was mailed, so neither is mailed again that day. What they're owed and wasn't in that mail is counted as missed.
+- **What if a desk's address is changed after it was mailed?** "Never twice" wins here too. The desk isn't mailed again, and counts as having got nothing, since the old address may have been wrong. The alternative is to mail the new address.
+- **What if a desk's name and its address now belong to two different desks?** Either could be the one that was mailed, so neither is mailed again that day. Only the one with the address counts as having that mail.
 
 ## Rules that must always hold
 1. A trade printed after the closing auction never replaces or changes the official close, and is never the last sale that's compared with it.
 2. A desk is told of a difference that its rule picks exactly when the difference, in whole ticks and in either direction, is greater than that desk's tolerance.
-3. Every exception reaches at least one desk, or appears in the unassigned section.
+3. Every exception reaches at least one desk, or appears in the unassigned section. A mail has only reached a desk if it went to the address that the desk has now.
 4. No desk is mailed twice for a trading day, whatever failed and however many runs there are.
 5. A desk gets only the exceptions that its rule picks.
 6. Nobody is mailed on the strength of a file that couldn't be read in full.

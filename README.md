@@ -54,6 +54,9 @@ it, or else under **Unassigned** with the reason. Those are for the analyst to f
 - `NOT SENT`: the relay didn't take the mail. Mend the cause and run it again.
 - `UNCONFIRMED`: the relay may have taken the mail, so it won't be sent again. If you find that it
   never arrived, delete `DAY.DESK.json` from the record folder, and run it again.
+- `READDRESSED`: the day's mail for a desk of this name was for another address, so it doesn't count
+  as received, and no second one is sent. If the desk needs one at its new address, give it a new
+  name too, and run it again. Don't delete the entry, which may be another desk's.
 - `missed` counts the desk's exceptions that it isn't known to have got, as when a file was
   corrected after the desk was mailed.
 
@@ -69,10 +72,10 @@ Proved, with where each proof stops:
   each exception that it's owed, and no others. The subject and the summary table are only tested,
   and so is that the mail arrives when the relay works.
 - **Nothing is lost.** Every desk has an outcome. An exception counts as received only if it was in
-  a mail that the relay took, or is in a confirmed entry from an earlier run, or this is a dry run.
-  The printed report has a row for every exception: under Assigned if it was received, and
-  otherwise under Unassigned. Laying out those rows, and the report's table of desks, are only
-  tested.
+  a mail that the relay took, or is in an earlier run's confirmed entry for the desk's present
+  address, or this is a dry run. The printed report has a row for every exception: under Assigned if
+  it was received, and otherwise under Unassigned. Laying out those rows, and the report's table of
+  desks, are only tested.
 - **Never twice, step by step.** The mail library is told to end a mail only once its entry has been
   saved as a new file. An entry is confirmed only if the relay took the mail, and withdrawn only by
   the run that saved it, if the library says that the relay lacks the mail. No mail is written for

@@ -9,11 +9,13 @@ import ./findings { Finding }
 import ./record { Entry, Record }
 import ./routing { Received }
 
-// A text says what went wrong. A later run tries again only after `not_sent` or `relay_unusable`.
+// A bare text says what went wrong. A later run tries again only after `not_sent` or
+// `relay_unusable`.
 pub type Status =
   | sent
   | sent_but_not_recorded(Text)
   | sent_earlier(at: Moment)
+  | readdressed(earlier_address: Text)
   | would_send
   | not_sent(Text)
   | relay_unusable(Text)
@@ -113,6 +115,7 @@ spec fn is_truthful(outcome: Outcome, desk: Desk, earlier: Entry?, is_dry_run: B
       and entry.is_confirmed
       and record.went_to(entry, desk)
       and every finding in got { entry.rows.has(finding.cells()) }
+    :readdressed(_) => got.is_empty() and earlier is some(entry) and not record.went_to(entry, desk)
     :not_sent(_) => got.is_empty() and was_tried(desk, outcome)
     :unconfirmed(_) => got.is_empty() and (earlier is not none or was_tried(desk, outcome))
     :relay_unusable(_) => got.is_empty() and send_once returned :relay_unusable(_)
@@ -131,6 +134,9 @@ fn earlier_outcome(
   entry: Entry,
   found: [Finding],
 ) -> Outcome {
+  // The entry still bars a second mail, but nobody at the desk's new address got the first.
+  if not entry.has_address_of(desk) { return new_outcome(desk, owed, :readdressed(entry.address)) }
+
   if not entry.is_confirmed {
     return new_outcome(desk, owed, :unconfirmed("a run at {entry.at} may have sent it"))
   }
@@ -171,7 +177,7 @@ fn send_once(relay: Relay, record: Record, entry: Entry, take message: smtp.Mail
   }
 
   claim if result is :sent | :sent_but_not_recorded(_) { mail.try_send_smtp_if returned :done(_) }
-  claim result is not :sent_earlier(_) | :would_send
+  claim result is not :sent_earlier(_) | :readdressed(_) | :would_send
 
   var is_recorded = false, record_problem: Text? = none
   verdict = mail.try_send_smtp_if(relay, "", message, () => {

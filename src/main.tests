@@ -119,7 +119,14 @@ test "a desk whose address is corrected hasn't got the mail that went to the wro
     expect again.exit_code == 1
     expect unassigned_section(again).lines()[2].words().list().join(" ")
       == "OIL.B stale_print 61.20 61.20 0 2027-01-07T16:00:00Z hasn't reached oil"
+    expect again.stdout.contains(
+      "READDRESSED, and won't be sent again: its mail was for oli@firm.example\n"
+    )
     expect mail_counts() == [1, 0, 1]
+
+    // README.md says that a new name gets it its mail.
+    write_file("desks.json", desks_file.replace(`"oil"`, `"oil-2"`))
+    expect reconcile().exit_code == 0 and mail_counts() == [1, 1, 1]
   })
 }
 

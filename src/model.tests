@@ -189,8 +189,14 @@ fn predict(evening: Evening, conditions: Conditions, edit mailed: [Mailed?; 3]) 
     owed = owed_rows(evening, desk)
     var status = conditions.status, got = List<Text>()
     if earlier_mail(before, evening, slot, desk) is some(mail) {
-      status = if mail.is_confirmed { "already" } else { "UNCONFIRMED" }
-      if mail.is_confirmed { got = mail.rows }
+      if mail.mailbox != desk.mailbox {
+        status = "READDRESSED"
+      } else if mail.is_confirmed {
+        status = "already"
+        got = mail.rows
+      } else {
+        status = "UNCONFIRMED"
+      }
     } else {
       if conditions is :all_is_well | :dry_run { got = owed }
       if conditions is :all_is_well | :reply_is_lost {
@@ -204,7 +210,7 @@ fn predict(evening: Evening, conditions: Conditions, edit mailed: [Mailed?; 3]) 
     }
 
     missed = owed.count(row => not got.has(row))
-    if missed > 0 or status is "NOT" | "UNCONFIRMED" { seen.exit_code = 1 }
+    if missed > 0 or status is "NOT" | "UNCONFIRMED" | "READDRESSED" { seen.exit_code = 1 }
     seen.desks.push("d{slot} {owed.size} {missed} {status}")
     received.push(("d{slot}", got))
   }

@@ -93,7 +93,7 @@ pub spec fn went_to(entry: Entry, desk: Desk) -> Bool {
   entry.address.bytes.equals_no_case_ascii(desk.address.as_str())
 }
 
-fn Entry.has_address_of(self, desk: Desk) -> Bool {
+pub fn Entry.has_address_of(self, desk: Desk) -> Bool {
   @address.equals_no_case_ascii(desk.address.as_str())
 }
 

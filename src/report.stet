@@ -60,6 +60,7 @@ fn describe(status: Status) -> Text {
     :sent => "sent"
     :sent_but_not_recorded(why) => "sent, but a rerun may call it unconfirmed: {why}"
     :sent_earlier(at) => "already sent at {at}"
+    :readdressed(earlier) => "READDRESSED, and won't be sent again: its mail was for {earlier}"
     :would_send => "would be sent, but this is a dry run"
     :not_sent(why) | :relay_unusable(why) => "NOT SENT: {why}"
     :unconfirmed(why) => "UNCONFIRMED, and won't be sent again: {why}"
