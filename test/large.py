@@ -1,5 +1,5 @@
 #!/usr/bin/env python3
-"""Runs a large evening through the built program, $PROGRAM, twice."""
+"""Runs two large evenings through the built program, $PROGRAM."""
 import json
 import os
 import subprocess
@@ -36,15 +36,32 @@ with open("desks.json", "w") as file:
 
 relay = Relay()
 os.mkdir("record")
-for _ in range(2):
-    report = subprocess.check_output(
-        [os.environ["PROGRAM"], "--day", "2027-01-07", "--closes", "closes.csv", "--prints", "prints.csv"]
+
+
+def reconcile(day):
+    return subprocess.check_output(
+        [os.environ["PROGRAM"], "--day", day, "--closes", "closes.csv", "--prints", "prints.csv"]
         + ["--desks", "desks.json", "--record", "record", "--relay", relay.address, "--no-tls"],
-        text=True, timeout=300,
+        text=True, timeout=20,
     )
+
+
+for _ in range(2):
+    report = reconcile("2027-01-07")
     assert f"\nAssigned: {DESKS * share}\n" in report
     assert f"\nUnassigned: {INSTRUMENTS - DESKS * share}\n" in report
     assert relay.recipients() == [desk["address"] for desk in desks]
 
 [attachment] = relay.mail_to("d0@firm.example").iter_attachments()
 assert attachment.get_payload(decode=True).count(b",far_from_close,100.00,100.03,3,") == share
+
+# Against the next day's closes every last sale is stale too, and one desk wants to hear of it all.
+with open("closes.csv", "w") as closes:
+    closes.write("instrument,close,tick_size,auction_time\n")
+    closes.writelines(f"{name},101.00,0.01,2027-01-08T16:00:00Z\n" for name in names)
+
+with open("desks.json", "w") as file:
+    desk = {"name": "control", "address": "control@firm.example", "tolerance_ticks": 2, "rule": "true"}
+    json.dump({"sender": "closes@firm.example", "stale_after_seconds": 900, "desks": [desk]}, file)
+
+assert f"\nAssigned: {2 * INSTRUMENTS}\n" in reconcile("2027-01-08")
