@@ -35,7 +35,8 @@ The two CSV files have a header, and may have other columns too. Times are writt
   the firm's `sender`, `stale_after_seconds` and `unassigned_tolerance_ticks`.
 
 A rule tests `instrument` and `kind` against texts in quotes, with `=`, `!=`, `<`, `>`, `in`,
-`starts_with`, `contains`, `like`, `and`, `or` and `not`. The rule `true` picks everything.
+`starts_with`, `contains`, `like`, `and`, `or` and `not`. The rule `true` picks everything. List many
+instruments with `in`, since hundreds of `or`s are slow.
 
     instrument starts_with 'OIL.' and kind in ('far_from_close', 'missing_close')
 
@@ -99,4 +100,5 @@ How the rest is tested:
 - Scripts run the built program against a relay on a real socket. They try STARTTLS with a login and
   a private root, impostors, a wrong password, and a relay that keeps a mail without saying so. They
   need `python3` and `openssl`.
-- Size: 2 million prints for 20,000 instruments take a second or two, and about 30 MB.
+- Size: 2 million prints for 20,000 instruments take a second or two, and about 30 MB. A script
+  checks that the time grows in step with the prints, the exceptions and the desks.

@@ -4,7 +4,7 @@ import unicode
 import ./delivery { Outcome, Status }
 import ./desks { Firm }
 import ./findings { Finding }
-import ./routing
+import ./routing { Received }
 
 pub fn text(day: Date, firm: Firm, found: [Finding], outcomes: [Outcome]) -> Text {
   // The report ends with the Unassigned section, which has each exception that no desk got.
@@ -29,9 +29,12 @@ pub fn text(day: Date, firm: Firm, found: [Finding], outcomes: [Outcome]) -> Tex
   [
     "Closing prices for {day}: {total.with_noun("exception", "exceptions")}\n",
     desks_section(outcomes),
-    exceptions_section("Assigned", sections.assigned, "desks", finding => {
-      received.filter(mail => mail.exceptions.has(finding)).map(mail => mail.desk).join(", ")
-    }),
+    exceptions_section(
+      "Assigned",
+      sections.assigned,
+      "desks",
+      finding => who_got(received, finding),
+    ),
     exceptions_section(
       "Unassigned",
       sections.unassigned,
@@ -85,6 +88,13 @@ fn exceptions_section(
   for finding in exceptions { rows.push(finding.cells() + [last_cell(finding)]) }
   table = unicode.format_table(rows, [:left, :left, :right, :right, :right])
   "{title}: {exceptions.size}\n{table}"
+}
+
+// `filter` would copy each mail that it keeps, with all of its exceptions, for every row.
+fn who_got(received: [Received], finding: Finding) -> Text {
+  received
+    .filter_map(mail => if mail.exceptions.has(finding) { mail.desk } else { none })
+    .join(", ")
 }
 
 fn why_unassigned(firm: Firm, finding: Finding) -> Text {
