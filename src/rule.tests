@@ -47,6 +47,11 @@ test "a slip in a rule is refused, wherever it is" {
     and reason.starts_with(start)
 }
 
+test "a misspelled kind is refused in a pattern too" {
+  rule = each("kind like 'stale'", "kind starts_with 'stael'", "kind contains 'missing close'")
+  expect Rule.parse(rule) fails InvalidRule { .. }
+}
+
 test "a rule that can't be read is refused" {
   expect Rule.parse(each("", "kind =", "(true", "(".repeat(100_000))) fails InvalidRule { .. }
 }
