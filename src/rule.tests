@@ -73,3 +73,14 @@ test "every rule that's accepted has an answer, and its opposite has the other" 
   rule = Rule.parse(text) catch _ { return }
   expect rule.picks(finding("ACME", :stale_print)) != picks("not ({text})", "ACME", :stale_print)
 }
+
+test "a test of the kind is accepted exactly when some kind passes it" {
+  comparison = each("=", "<", "<=", ">", ">=", "contains", "starts_with", "like")
+  value = each("stale_print", "STALE_PRINT", "stale", "stael", "only%", "stale_print only", "", "z")
+  text = each("kind {comparison} '{value}'", "'{value}' {comparison} kind")
+  filter = filters.parse(text)
+  can_pass =
+    Kind.all.any(kind => filter.matches(Map.of_pairs([("kind", :text(kind.name))])) == true)
+  rule = each(text, "instrument = 'A' or not {text}")
+  if can_pass { _ = Rule.parse(rule) } else { expect Rule.parse(rule) fails InvalidRule { .. } }
+}
