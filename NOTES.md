@@ -26,7 +26,7 @@
 - One bad row stops the run, and so does an instrument that's listed twice in the closes file. A file that was cut short but still reads as valid can't be told from a whole one.
 - Each auction's date, as it's written, has to be the trading day. A print may be from any day, so yesterday's prints file makes every last sale stale.
 - Instruments match exactly, apart from spaces around them. In a rule, `starts_with`, `contains` and `like` ignore the case of ASCII letters, and the other tests don't.
-- A rule with an unknown field or kind, or with a value that isn't a text, stops the run.
+- A rule with an unknown field or kind, or with a value that isn't a text, stops the run. So does a test that no kind passes, such as `kind like 'stale'`.
 - Of two prints with the same time, the later row is the last sale.
 - If an instrument has no auction time, its last sale is its latest print, and is never stale.
 - One instrument can have several exceptions, such as a last sale that's both far and stale. One that's absent from the closes file is `only_in_prints`, and not `missing_close`.

@@ -1,5 +1,5 @@
 // A desk's saved rule, which picks its instruments and the kinds of exception that it wants.
-import filters { Filter, Operand, Value }
+import filters { Comparison, Filter, Operand, Value }
 import ./findings { Finding, Kind }
 
 // The filter only compares texts and known fields, so it has an answer for every finding.
@@ -55,30 +55,29 @@ fn index_lists(edit filter: Filter, edit lists: Map<Text, Set<Text>>) {
 fn check(filter: Filter) {
   match filter {
     :all_of(parts) | :any_of(parts) | :none_of(parts) => for part in parts { check(part) }
-    :compare(left, :equal, right) => {
-      check_equality(left, right)
-      check_equality(right, left)
-    }
-    :compare(left, _, right) => {
-      check_operand(left)
-      check_operand(right)
-    }
+    :compare(left, comparison, right) => check_comparison(left, comparison, right)
     :one_of(operand, values) => {
       check_operand(operand)
-      for value in values { check_equality(:value(value), operand) }
+      for value in values { check_comparison(operand, :equal, :value(value)) }
     }
     :is_null(_) => fail InvalidRule { reason: "no field is ever null" }
     :exists(name, _) => fail unknown_field(name.text)
   }
 }
 
-fn check_equality(operand: Operand, other: Operand) {
-  check_operand(operand)
-  is_kind = other is :field(name) and name.text == "kind"
-  if is_kind and operand is :value(:text(text)) and Kind.from_name(text) is none {
-    kinds = Kind.all.map(kind => kind.name).join(", ")
-    fail InvalidRule { reason: "{text} isn't a kind. The kinds are {kinds}" }
-  }
+// A test of the kind that no kind passes has to be a slip.
+fn check_comparison(left: Operand, comparison: Comparison, right: Operand) {
+  check_operand(left)
+  check_operand(right)
+  (:field(name), :value(:text(text))) | (:value(:text(text)), :field(name)) =
+    (left, right) else return
+  if name.text != "kind" { return }
+
+  filter = Filter.compare(left, comparison, right)
+  if Kind.all.any(kind => filter.evaluate(_ => :text(kind.name), (_, _) => none) == true) { return }
+  problem = if comparison is :equal { "isn't a kind" } else { "matches no kind" }
+  kinds = Kind.all.map(kind => kind.name).join(", ")
+  fail InvalidRule { reason: "{text} {problem}. The kinds are {kinds}" }
 }
 
 fn check_operand(operand: Operand) {
