@@ -3,6 +3,7 @@
 import csv
 import io
 import os
+import shutil
 import subprocess
 
 from relay import Relay
@@ -53,3 +54,11 @@ assert [(row["instrument"], row["kind"], row["close"], row["last_sale"]) for row
     ("ACME", "far_from_close", "100.00", "100.03"),
     ("QUIET", "only_in_closes", "7.00", ""),
 ]
+
+# An address that the relay won't take holds up no other desk.
+for refusal in ["550 5.1.1 no such user", "554 5.7.1 relay access denied", "452 4.2.2 mailbox full"]:
+    shutil.rmtree("record")
+    os.mkdir("record")
+    relay.accepted, relay.refusals = [], {"equities@firm.example": refusal}
+    assert "hasn't reached equities" in reconcile("--no-tls", exit_code=1).stdout
+    assert relay.recipients() == ["oil@firm.example", "control@firm.example"], refusal

@@ -20,6 +20,7 @@ class Relay(socketserver.ThreadingTCPServer):
         self.in_the_clear = set()  # the verbs of the commands that came without TLS
         self.logins = []  # each (user, password) that was tried
         self.accepted = []  # (recipient, bytes)
+        self.refusals = {}  # the reply to each recipient that isn't accepted
         self.deferring = set()  # recipients whose mail is deferred once all of it has arrived
         threading.Thread(target=self.serve_forever, daemon=True).start()
 
@@ -70,9 +71,10 @@ class Session(socketserver.BaseRequestHandler):
             self.reply("530 5.7.0 log in first")
         elif verb == "DATA":
             self.receive_mail()
+        elif verb == "RCPT":
+            self.recipient = line.split("<")[1].split(">")[0]
+            self.reply(self.server.refusals.get(self.recipient, "250 ok"))
         else:
-            if verb == "RCPT":
-                self.recipient = line.split("<")[1].split(">")[0]
             self.reply("250 ok")
 
     def receive_mail(self):
