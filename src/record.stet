@@ -112,7 +112,11 @@ pub fn Record.add(self, entry: Entry) {
 
 pub fn Record.confirm(self, entry: Entry) {
   claim never uses files except [io.save]
-  claim before io.save(path, _, is_durable) { path == @file_of(entry) and is_durable }
+  claim before io.save(path, saved, is_durable) {
+    path == @file_of(entry)
+      and saved == json.encode(Entry { ..entry, is_confirmed: true }).bytes
+      and is_durable
+  }
 
   io.save(@file_of(entry), json.encode(Entry { ..entry, is_confirmed: true }))
 }
