@@ -8,6 +8,10 @@
 - **What if the files are corrected after a desk was mailed?** Again "never twice" wins, and the new or changed exceptions that reach no other desk are listed as unassigned.
 - **What if a desk's address is changed after it was mailed?** "Never twice" wins here too. The desk isn't mailed again, and counts as having got nothing, since the old address may have been wrong. The alternative is to mail the new address.
 - **What if a desk's name and its address now belong to two different desks?** Either could be the one that was mailed, so neither is mailed again that day. Only the one with the address counts as having that mail.
+- **Is a desk whose name and address have both changed a new desk?** Here it is, even if they changed in separate runs, so it's mailed again at its new address. Only a lasting id for each desk could tell.
+- **What if two desks share an address, and one is renamed or removed after it was mailed?** If the other has no mail yet, it's taken for the renamed one, and isn't mailed that day. What it's owed and wasn't in that mail is counted as missed.
+- **Should a file that may be incomplete stop the run?** Here it doesn't, if it reads as valid. So a prints file that's cut off inside its last price (`100.03` read as `10`), a file with only a header, or yesterday's prints, uses up each desk's one mail on false exceptions. The run could refuse a file with no final line break, no rows or no print from the day, but that would refuse some good files too.
+- **Should every instrument with a digit be marked as text in the attachment?** Here it isn't, so Excel may show one such as `MAR27` as a date. The cure would put a visible `'` before `ESH7` and `7203` too.
 
 ## Rules that must always hold
 1. A trade printed after the closing auction never replaces or changes the official close, and is never the last sale that's compared with it.
@@ -20,10 +24,10 @@
 ## Other rules
 - A desk with no exceptions is mailed too, and told so.
 - A desk has one address. Use a mailing list for several people.
-- A desk's name is lower-case letters, digits, `-` and `_`. The record knows a desk by its name, or by its address, whatever its capitals, unless the desk that was mailed there is still in the desks file with the same name and address. A desk whose name and address have both changed is a new desk.
-- Once the relay proves to be down, or refuses the login, the run tries no more desks.
+- A desk's name is lower-case letters, digits, `-` and `_`. The record knows a desk by its name, or by its address, whatever its capitals, unless the desk that was mailed there is still in the desks file with the same name and address.
+- Once the relay proves to be down, refuses the login or asks for one, the run tries no more desks. That's so even if it asks only for one desk's address.
 - A run waits while another is using the record folder. A damaged entry for the day stops the run.
-- One bad row stops the run, and so does an instrument that's listed twice in the closes file. A file that was cut short but still reads as valid can't be told from a whole one.
+- One bad row stops the run, and so does an instrument that's listed twice in the closes file.
 - Each auction's date, as it's written, has to be the trading day. A print may be from any day, so yesterday's prints file makes every last sale stale.
 - Instruments match exactly, apart from spaces around them. In a rule, `starts_with`, `contains` and `like` ignore the case of ASCII letters, and the other tests don't.
 - A rule with an unknown field or kind, or with a value that isn't a text, stops the run. So does a test that no kind passes, such as `kind like 'stale'`.

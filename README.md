@@ -12,7 +12,8 @@ files, without mailing anyone:
       --desks example/desks.json --record tmp/record --dry-run
 
 To send the mail, put `--relay HOST:PORT` in place of `--dry-run`. **Every real run has to use the
-same record folder,** which has to exist, and should be somewhere that lasts.
+same record folder,** which has to exist, and should be somewhere that lasts. A desk gets only one
+mail a day, so use a dry run first to see that the files are complete, and are the right day's.
 
 The relay has to offer TLS, unless you pass `--no-tls`. If it needs a login, set `SMTP_LOGIN` to
 `user:password@HOST`. If the firm issues its own certificates, name its root in `SSL_CERT_FILE`.
@@ -54,7 +55,8 @@ It shows what became of each desk's mail, and then each exception, under **Assig
 it, or else under **Unassigned** with the reason. Those are for the analyst to follow up.
 - `NOT SENT`: the relay didn't take the mail. Mend the cause and run it again.
 - `UNCONFIRMED`: the relay may have taken the mail, so it won't be sent again. If you find that it
-  never arrived, delete `DAY.DESK.json` from the record folder, and run it again.
+  never arrived, delete `DAY.DESK.json` from the record folder, and run it again. DESK is the name
+  that the desk had then.
 - `READDRESSED`: the day's mail for a desk of this name was for another address, so it doesn't count
   as received, and no second one is sent. If the desk needs one at its new address, give it a new
   name too, and run it again. Don't delete the entry, which may be another desk's.
@@ -65,7 +67,7 @@ it, or else under **Unassigned** with the reason. Those are for the analyst to f
 Proved, with where each proof stops:
 - **Closes.** No print changes an official close, and none from after the auction becomes a last
   sale. The close in an exception's row is the one that was read from the closes file. Reading the
-  files' values, and writing a price as text, are only tested.
+  files' values, writing a price as text, and a row's last sale and ticks, are only tested.
 - **Kinds.** Given the closes and the last sales, each of the six kinds is found exactly when the
   table above says. A desk is owed a difference that its rule picks exactly when it's greater than
   the desk's tolerance. What a rule picks is only tested.
