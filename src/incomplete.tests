@@ -115,3 +115,26 @@ test "one print dated on the trading day is enough, even if it's late and the ne
     }
   })
 }
+
+test "a file that's cut anywhere but between two rows is refused" {
+  with_tool(() => {
+    ending = each("\n", "\r\n")
+    whole_closes = "{closes}BOLT,,,\n".replace("\n", ending)
+    whole_prints = "{prints}\"BOLT\",2027-01-07T15:59:00Z,25.40\n".replace("\n", ending)
+    for (file, whole) in [("c", whole_closes), ("p", whole_prints)] {
+      for size in 0..whole.size {
+        part = whole.first_bytes(size)
+        if part.ends_with("\n") and part.count("\n") > 1 { continue }
+        run = if file == "c" {
+          reconcile(part, whole_prints)
+        } else {
+          reconcile(whole_closes, part)
+        }
+
+        expect run.exit_code == 2 and run.stdout == "" and mails().is_empty()
+        expect run.stderr.starts_with("reconcile: {file}: ")
+          and run.stderr.contains("--accept-incomplete")
+      }
+    }
+  })
+}

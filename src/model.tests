@@ -1,7 +1,7 @@
 // Compares the whole command with a plain model of the spec, on generated evenings. The model
 // counts prices in cents and times in minutes past 15:00 UTC, and calls none of the program.
 import server/scenarios {
-  Checkpoint, CommandResult, checkpoint, mail_relay_address, power_loss, run_command,
+  Checkpoint, CommandResult, checkpoint, mail_relay_address, power_loss, read_file, run_command,
   set_disk_fault, set_peer, write_file,
 }
 import ./main
@@ -13,9 +13,25 @@ type Minute = Int where 0 <= it <= 6
 type Ticks = Int where 0 <= it <= 3
 
 type Listing = closed_at(Cents, tick: TickCents, auction: Minute) | blank(auction: Minute?) | absent
-data Print { name: Name, minute: Minute, cents: Cents }
+data Print { name: Name, minute: Minute, cents: Cents, stamp: Stamp }
 type Mailbox = x | y | z
 data Desk { mailbox: Mailbox, has_capital: Bool, wish: Wish, tolerance: Ticks }
+
+// A print's day, and how its time is written around the last digit of the minutes.
+table Stamp          | is_yesterday: Bool | start: Str        | end: Str {
+  utc                | false              | "2027-01-07T15:0" | ":00Z"
+  new_york           | false              | "2027-01-07T10:0" | ":00-05:00"
+  tokyo              | false              | "2027-01-08T00:0" | ":00+09:00"
+  yesterday          | true               | "2027-01-06T15:0" | ":00Z"
+  yesterday_in_tokyo | true               | "2027-01-07T00:0" | ":00+09:00"
+}
+
+// What's left of a file's last line break.
+table Ending | text: Str {
+  lf         | "\n"
+  cr_lf      | "\r\n"
+  cut_off    | ""
+}
 
 // The desk in slot n is named dn.
 type Slot = Int where 0 <= it <= 2
@@ -26,6 +42,8 @@ data Evening {
   desks: [Desk?; 3],
   fallback: Ticks,
   stale_minutes: Minute,
+  closes_ending: Ending,
+  prints_ending: Ending,
 }
 
 table Wish    | rule: Str {
@@ -55,7 +73,28 @@ fn price(cents: Int) -> Text {
   "{if cents < 0 { "-" } else { "" }}0.{cents.abs().zero_pad(2)}"
 }
 
-fn utc_time(minute: Minute) -> Text { "2027-01-07T15:0{minute}:00Z" }
+fn Print.instant(self) -> Int {
+  if @stamp.is_yesterday { @minute - 24 * 60 } else { @minute }
+}
+
+fn Print.utc_time(self) -> Text {
+  "2027-01-0{if @stamp.is_yesterday { 6 } else { 7 }}T15:0{@minute}:00Z"
+}
+
+// Returns the files that need --accept-incomplete.
+fn incomplete_files(evening: Evening) -> List<Text> {
+  var files = List<Text>()
+  if evening.closes_ending is :cut_off or evening.listings.all(listing => listing is :absent) {
+    files.push("c")
+  }
+
+  if evening.prints_ending is :cut_off
+      or not evening.prints.any(print => print.stamp is :utc | :new_york | :yesterday_in_tokyo) {
+    files.push("p")
+  }
+
+  files
+}
 
 fn auction_of(listing: Listing) -> Minute? {
   match listing {
@@ -68,8 +107,8 @@ fn auction_of(listing: Listing) -> Minute? {
 fn flags_of(evening: Evening, name: Name) -> List<Flag> {
   listing = evening.listings[Int(name)]
   auction = auction_of(listing)
-  prints = evening.prints.filter(print => print.name == name).sorted_by(print => print.minute)
-  last_sale = prints.last_where(print => print.minute <= (auction else 60))
+  prints = evening.prints.filter(print => print.name == name).sorted_by(print => print.instant())
+  last_sale = prints.last_where(print => print.instant() <= (auction else 60))
   var cells = List<Text>(), gap = 0, tick = 1
   if listing is :closed_at(cents, _, _) { cells.push(price(cents)) }
   if last_sale is some(sale) {
@@ -81,7 +120,7 @@ fn flags_of(evening: Evening, name: Name) -> List<Flag> {
       cells.push(if sale.cents < cents { "-{ticks}" } else { "{ticks}" })
     }
 
-    cells.push(utc_time(sale.minute))
+    cells.push(sale.utc_time())
   }
 
   var kinds = List<Text>()
@@ -92,7 +131,7 @@ fn flags_of(evening: Evening, name: Name) -> List<Flag> {
     if listing is :blank(_) { kinds.push("missing_close") }
     if last_sale is some(sale)
         and auction is some(at)
-        and at - sale.minute > evening.stale_minutes {
+        and at - sale.instant() > evening.stale_minutes {
       kinds.push("stale_print")
     }
 
@@ -247,7 +286,7 @@ fn address(desk: Desk) -> Text {
 }
 
 fn closes_file(evening: Evening) -> Text {
-  var text = "instrument,close,tick_size,auction_time\n"
+  var text = "instrument,close,tick_size,auction_time"
   for name in Name.all {
     listing = evening.listings[Int(name)]
     prices = match listing {
@@ -257,16 +296,18 @@ fn closes_file(evening: Evening) -> Text {
     }
 
     auction = auction_of(listing).map(minute => "2027-01-07T16:0{minute}:00+01:00") else ""
-    text.add("{name.name},{prices},{auction}\n")
+    text.add("\n{name.name},{prices},{auction}")
   }
 
-  text
+  text + evening.closes_ending.text
 }
 
 fn prints_file(evening: Evening) -> Text {
-  rows =
-    evening.prints.map(print => "{print.name.name},{utc_time(print.minute)},{price(print.cents)}\n")
-  "instrument,time,price\n{rows.join("")}"
+  rows = evening.prints.map(print => {
+    "\n{print.name.name},{print.stamp.start}{print.minute}{print.stamp.end},{price(print.cents)}"
+  })
+
+  "instrument,time,price{rows.join("")}{evening.prints_ending.text}"
 }
 
 fn desks_file(evening: Evening) -> Text {
@@ -300,18 +341,37 @@ fn report_rows(section: Str) -> List<Text> {
   table_lines(section).map(line => line.words().list().join(" "))
 }
 
+fn record_entries() -> List<Text?> {
+  [0, 1, 2].map(slot => read_file("r/2027-01-07.d{slot}.json"))
+}
+
+// Expects the command to name one of these files, and to mail and record nothing.
+fn expect_refused(command: Str, files: [Text]) {
+  (since, entries) = (checkpoint(), record_entries())
+  run = run_command(command)
+  expect run.exit_code == 2 and run.stdout == "" and run.stderr.contains("--accept-incomplete")
+  expect files.any(file => run.stderr.starts_with("reconcile: {file}: "))
+  expect since.outgoing_calls("MAIL").is_empty() and record_entries() == entries
+}
+
+// An evening that's incomplete has to be refused, and is then run again with --accept-incomplete.
 fn observe(evening: Evening, conditions: Conditions) -> Seen {
   write_file("c", closes_file(evening))
   write_file("p", prints_file(evening))
   write_file("d", desks_file(evening))
-  options = "--day 2027-01-07 --closes c --prints p --desks d --record r"
   relay = mail_relay_address("relay")
+  var command = "--day 2027-01-07 --closes c --prints p --desks d --record r --relay {relay}"
+  if conditions is :dry_run { command.add(" --dry-run") }
   set_peer("relay", conditions.relay, optional: true)
   if conditions is :disk_is_full { set_disk_fault(:full, optional: true) }
+  incomplete = incomplete_files(evening)
+  if not incomplete.is_empty() {
+    expect_refused(command, incomplete)
+    command.add(" --accept-incomplete")
+  }
+
   since = checkpoint()
-  run = run_command(
-    "{options} --relay {relay} {if conditions is :dry_run { "--dry-run" } else { "" }}"
-  )
+  run = run_command(command)
   set_disk_fault(:ok)
 
   [_, desks, assigned, unassigned] =
