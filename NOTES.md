@@ -10,7 +10,6 @@
 - **What if a desk's name and its address now belong to two different desks?** Either could be the one that was mailed, so neither is mailed again that day. Only the one with the address counts as having that mail.
 - **Is a desk whose name and address have both changed a new desk?** Here it is, even if they changed in separate runs, so it's mailed again at its new address. Only a lasting id for each desk could tell.
 - **What if two desks share an address, and one is renamed or removed after it was mailed?** If the other has no mail yet, it's taken for the renamed one, and isn't mailed that day. What it's owed and wasn't in that mail is counted as missed.
-- **Should a file that may be incomplete stop the run?** Here it doesn't, if it reads as valid. So a prints file that's cut off inside its last price (`100.03` read as `10`), a file with only a header, or yesterday's prints, uses up each desk's one mail on false exceptions. The run could refuse a file with no final line break, no rows or no print from the day, but that would refuse some good files too.
 - **Should every instrument with a digit be marked as text in the attachment?** Here it isn't, so Excel may show one such as `MAR27` as a date. The cure would put a visible `'` before `ESH7` and `7203` too.
 
 ## Rules that must always hold
@@ -20,6 +19,7 @@
 4. No desk is mailed twice for a trading day, whatever failed and however many runs there are.
 5. A desk gets only the exceptions that its rule picks.
 6. Nobody is mailed on the strength of a file that couldn't be read in full.
+7. Nobody is mailed from files that fail one of README.md's three checks for being incomplete, unless the analyst passes `--accept-incomplete`.
 
 ## Other rules
 - A desk with no exceptions is mailed too, and told so.
@@ -27,8 +27,9 @@
 - A desk's name is lower-case letters, digits, `-` and `_`. The record knows a desk by its name, or by its address, whatever its capitals, unless the desk that was mailed there is still in the desks file with the same name and address.
 - Once the relay proves to be down, refuses the login or asks for one, the run tries no more desks. That's so even if it asks only for one desk's address.
 - A run waits while another is using the record folder. A damaged entry for the day stops the run.
-- One bad row stops the run, and so does an instrument that's listed twice in the closes file.
-- Each auction's date, as it's written, has to be the trading day. A print may be from any day, so yesterday's prints file makes every last sale stale.
+- One bad row stops the run, and so does an instrument that's listed twice in the closes file. So does a file with no header, even with `--accept-incomplete`.
+- A last line with no line break is reported as cut off, whatever else is wrong with it.
+- Each auction's date, as it's written, has to be the trading day. A print may be from any day, so long as one is dated on the trading day. That one may be for any instrument, and before or after its auction.
 - Instruments match exactly, apart from spaces around them. In a rule, `starts_with`, `contains` and `like` ignore the case of ASCII letters, and the other tests don't.
 - A rule with an unknown field or kind, or with a value that isn't a text, stops the run. So does a test that no kind passes, such as `kind like 'stale'`.
 - Of two prints with the same time, the later row is the last sale.

@@ -15,6 +15,15 @@ To send the mail, put `--relay HOST:PORT` in place of `--dry-run`. **Every real 
 same record folder,** which has to exist, and should be somewhere that lasts. A desk gets only one
 mail a day, so use a dry run first to see that the files are complete, and are the right day's.
 
+A run, dry or real, is refused if its files look incomplete:
+- the closes or the prints don't end with a line break (LF or CRLF);
+- the closes file has no rows; or
+- no print's date, as it's written, is the trading day.
+
+If you know that the files are right, `--accept-incomplete` waives these three checks, and nothing
+else. **They're only a guess.** A file that's cut between two rows still passes, and so does a wrong
+day's file with one print dated on the trading day.
+
 The relay has to offer TLS, unless you pass `--no-tls`. If it needs a login, set `SMTP_LOGIN` to
 `user:password@HOST`. If the firm issues its own certificates, name its root in `SSL_CERT_FILE`.
 
@@ -22,7 +31,7 @@ The relay has to offer TLS, unless you pass `--no-tls`. If it needs a login, set
 |-|-|
 | 0 | Every desk has its mail, with all of its exceptions. Some others may be unassigned |
 | 1 | A desk may be missing its mail, or some of its exceptions. The report says which |
-| 2 | An option, a file or the record is wrong, and nobody was mailed |
+| 2 | An option, a file or the record is wrong, or a file looks incomplete, and nobody was mailed |
 | 3 | The report couldn't be printed. Run it again to see it |
 
 ## The files
@@ -89,6 +98,10 @@ Proved, with where each proof stops:
 - **Bad input.** Nobody is mailed until all three files have been read, with no unreadable row passed
   over. Exit code 2 means that nobody was mailed. A run that prints its report exits with 0 only if
   all that each desk is owed counts as received. A dry run sends nothing and writes no entry.
+- **Incomplete files.** Without `--accept-incomplete`, nobody is mailed unless each line that was read
+  from the two CSV files ended with a line break, each file had a row, and some print's time began
+  with the trading day. Splitting a file into lines, keeping a time's text, and that a complete file
+  is accepted, are only tested.
 
 The proofs don't show that a run finishes, or never panics. That a rule has an answer for each
 exception is checked at run time, as are the limits on the values in the files.
@@ -96,7 +109,8 @@ exception is checked at run time, as are the limits on the values in the files.
 How the rest is tested:
 - The whole command is compared with a plain model, on generated evenings of up to six runs. Between
   runs the prices change, desks are added, renamed, readdressed and removed, and the power is cut.
-  During them the relay may be down, defer, refuse or lose its reply, or the disk may be full.
+  During them the relay may be down, defer, refuse or lose its reply, or the disk may be full. The
+  files may be cut off, empty or yesterday's.
 - Simulations kill a run, cut the power, fail the disk and lose replies partway through, and have
   runs overlap.
 - Scripts run the built program against a relay on a real socket. They try STARTTLS with a login and

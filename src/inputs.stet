@@ -1,6 +1,9 @@
 // Reads the evening's two CSV files. A mail can't be taken back, so one bad row refuses the file.
+// So does a sign that the file is incomplete, unless the analyst accepts that.
 import csv { Csv }
 import io
+import streams
+import system
 import time { Date, Timestamp }
 import ./book { Book, Close, Official, Sale }
 import ./prices { Price, TickSize }
@@ -15,18 +18,37 @@ data CloseRow is Csv {
   auction_time: Text?,
 }
 
-data PrintRow is Csv { instrument: Instrument, time: Timestamp, price: Price }
+data PrintRow is Csv { instrument: Instrument, time: PrintTime, price: Price }
+
+// A print's date also counts as it's written, so its text is kept beside its instant.
+type PrintTime { at: Timestamp, written: Text }
+
+PrintTime is Shown {
+  fn text(self) -> Text { @written }
+}
+
+PrintTime is FromText {
+  misfit = Timestamp.misfit
+  fn read(text: Str) -> PrintTime? { PrintTime { at: try Timestamp.read(text), written: text } }
+}
 
 // `message` begins with the line's number, if it's about one.
 pub data Invalid { message: Text }
 
 data InvalidRow { reason: Text }
 
-pub fn read_closes(file: Path, day: Date) -> Map<Text, Close> {
-  claim if succeeds { each_row returned _ and CloseRow.to_close never failed }
+fn incomplete(reason: Str) -> Invalid {
+  Invalid { message: "{reason}. If you know that the file is right, pass --accept-incomplete" }
+}
+
+pub fn read_closes(file: Path, day: Date, accept_incomplete: Bool) -> Map<Text, Close> {
+  claim if succeeds {
+    each_row(file: file, accept_incomplete: accept_incomplete) returned _
+      and CloseRow.to_close never failed
+  }
 
   var closes = Map<Text, Close>()
-  each_row<CloseRow>(file, row => {
+  each_row<CloseRow>(file, accept_incomplete, row => {
     if closes.has(row.instrument) {
       fail InvalidRow { reason: "{row.instrument} is listed twice" }
     }
@@ -38,13 +60,25 @@ pub fn read_closes(file: Path, day: Date) -> Map<Text, Close> {
 }
 
 // The prints aren't kept, so the file can be of any size.
-pub fn read_prints(file: Path, edit book: Book) {
+pub fn read_prints(file: Path, day: Date, accept_incomplete: Bool, edit book: Book) {
   claim identical(book.closes, old book.closes)
-  claim if succeeds { each_row returned _ }
+  claim if succeeds {
+    each_row(file: file, accept_incomplete: accept_incomplete) returned _
+  }
 
-  each_row<PrintRow>(file, row => {
-    book.add_print(row.instrument, Sale { price: row.price, at: row.time })
+  claim if succeeds and not accept_incomplete {
+    any csv.LineReader.decode<PrintRow> returned row { row.time.written.starts_with("{day}") }
+  }
+
+  var has_print_on_day = false
+  each_row<PrintRow>(file, accept_incomplete, row => {
+    has_print_on_day = has_print_on_day or is_written_on(row.time.written, day)
+    book.add_print(row.instrument, Sale { price: row.price, at: row.time.at })
   })
+
+  if not has_print_on_day and not accept_incomplete {
+    fail incomplete("no print is dated on the trading day, {day}")
+  }
 }
 
 fn CloseRow.to_close(self, day: Date) -> Close {
@@ -63,31 +97,46 @@ fn parse_auction_time(text: Str, day: Date) -> Timestamp? {
     fail InvalidRow { reason: "auction_time must be a time such as {day}T16:00:00-05:00" }
   }
 
-  if not text.starts_with("{day}") {
+  if not is_written_on(text, day) {
     fail InvalidRow { reason: "the auction at {text} isn't on the trading day, {day}" }
   }
 
   auction
 }
 
-fn each_row<T: Csv + Owned>(file: Path, handle: fn(T) fails InvalidRow) {
+fn is_written_on(time: Str, day: Date) -> Bool { time.starts_with("{day}") }
+
+fn each_row<T: Csv + Owned>(file: Path, accept_incomplete: Bool, handle: fn(T) fails InvalidRow) {
   // The file is read to its end, and no row that can't be read is passed over.
   claim if succeeds {
-    io.Reader.each_line returned _
+    last next_line returned false
       and csv.LineReader.add_line never returned :invalid(_)
       and csv.LineReader.decode never failed
       and last csv.LineReader.is_mid_row returned false
   }
 
-  var rows = csv.named_line_reader(','), has_header = false
-  io.reader(file).each_line(line => {
-    match rows.add_line(line) {
-      :row => handle(rows.decode<T>(csv.RecordOptions { trim_cells: true })) catch e {
-        fail match e {
-          csv.RecordError(cell) => Invalid {
-            message: "line {cell.line}: {cell.column}: {cell.message}",
+  claim before next_line(_, _, accepts) { accepts == accept_incomplete }
+  claim if succeeds and not accept_incomplete { csv.LineReader.add_line returned :row }
+
+  var input = io.reader(file), lines = streams.LineReader.new(system.no_limit)
+  var rows = csv.named_line_reader(','), has_header = false, has_rows = false
+  while next_line(edit lines, edit input, accept_incomplete) {
+    invariant if has_rows { csv.LineReader.add_line returned :row }
+
+    // `rows` drops one byte-order mark, but a file that's been saved again may begin with two.
+    line = lines.line()
+    match rows.add_line(
+      if lines.number == 1 { line.strip_prefix("\u{feff}") else line } else { line }
+    ) {
+      :row => {
+        has_rows = true
+        handle(rows.decode<T>(csv.RecordOptions { trim_cells: true })) catch e {
+          fail match e {
+            csv.RecordError(cell) => Invalid {
+              message: "line {cell.line}: {cell.column}: {cell.message}",
+            }
+            InvalidRow(row) => Invalid { message: "line {rows.line}: {row.reason}" }
           }
-          InvalidRow(row) => Invalid { message: "line {rows.line}: {row.reason}" }
         }
       }
       :need_input => if not has_header and not rows.names.is_empty() {
@@ -96,13 +145,37 @@ fn each_row<T: Csv + Owned>(file: Path, handle: fn(T) fails InvalidRow) {
       }
       :invalid(kind) => fail Invalid { message: "line {rows.error_line()}: {kind.message()}" }
     }
-  })
+  }
 
   if rows.is_mid_row() {
     fail Invalid { message: "line {rows.line}: a quote is never closed" }
   }
 
+  if not has_rows and not accept_incomplete { fail incomplete("the file has no rows") }
   if not has_header { fail Invalid { message: "the file is empty" } }
+}
+
+// Returns false at the end of the file. A line that may be cut off is refused before it's read as a
+// row, since the cut is the real mistake.
+fn next_line(
+  edit lines: streams.LineReader,
+  edit input: io.Reader,
+  accept_incomplete: Bool,
+) -> Bool {
+  claim if succeeds { io.Reader.next never failed }
+  claim if succeeds and result and not accept_incomplete {
+    lines.line_with_ending().ends_with("\n")
+  }
+
+  has_line = lines.next(() => input.next()) catch streams.LineTooLong(_) {
+    panic("no limit was set")
+  }
+
+  if has_line and not lines.line_with_ending().ends_with("\n") and not accept_incomplete {
+    fail incomplete("line {lines.number} doesn't end with a line break, so the file may be cut off")
+  }
+
+  has_line
 }
 
 fn require_columns(header: [Text], columns: [Text]) {

@@ -21,14 +21,15 @@ claim never uses delivery.send_once except [delivery.mail_desks]
 
 // Reconciles the official closes with the day's last sales, and mails each desk its exceptions.
 data Options {
-  day: Date,              // the trading day, as YYYY-MM-DD
-  closes: cli.File,       // the official closes, as CSV
-  prints: cli.File,       // the day's trade prints, as CSV
-  desks: cli.File,        // each desk's address, rule and tolerance, as JSON
-  record: cli.File,       // the folder that records who has been mailed. Always use the same one
-  relay: settings.Peer?,  // the firm's mail relay
-  no_tls: Bool,           // for a relay that has no TLS. Anyone on the way can read the mail
-  dry_run: Bool,          // print the report, but mail nobody and record nothing
+  day: Date,                // the trading day, as YYYY-MM-DD
+  closes: cli.File,         // the official closes, as CSV
+  prints: cli.File,         // the day's trade prints, as CSV
+  desks: cli.File,          // each desk's address, rule and tolerance, as JSON
+  record: cli.File,         // the folder that records who has been mailed. Always use the same one
+  relay: settings.Peer?,    // the firm's mail relay
+  no_tls: Bool,             // for a relay that has no TLS. Anyone on the way can read the mail
+  dry_run: Bool,            // print the report, but mail nobody and record nothing
+  accept_incomplete: Bool,  // go on even if a file looks cut off, has no rows or is another day's
 } where dry_run or relay is not none, "--relay is needed, unless this is a --dry-run"
 
 Options is cli.Cli { day as "--day DATE", record as "--record FOLDER" }
@@ -46,14 +47,14 @@ fn reading<T: Owned>(file: Path, read: fn() -> T fails inputs.Invalid | io.Error
   }
 }
 
-fn read_book(day: Date, closes: Path, prints: Path) -> Book {
+fn read_book(day: Date, closes: Path, prints: Path, accept_incomplete: Bool) -> Book {
   claim if succeeds {
     inputs.read_prints returned _
-      and any inputs.read_closes(_, _) returned listed { identical(result.closes, listed) }
+      and any inputs.read_closes(_, _, _) returned listed { identical(result.closes, listed) }
   }
 
-  var book = Book.new(reading(closes, () => inputs.read_closes(closes, day)))
-  reading(prints, () => inputs.read_prints(prints, edit book))
+  var book = Book.new(reading(closes, () => inputs.read_closes(closes, day, accept_incomplete)))
+  reading(prints, () => inputs.read_prints(prints, day, accept_incomplete, edit book))
   book
 }
 
@@ -94,7 +95,13 @@ fn run(options: Options) -> Finished {
   claim before delivery.mail_desks(_, _, firm, day, found) {
     day == options.day
       and any Firm.parse(_) returned parsed { identical(firm, parsed) }
-      and any read_book(_, _, _) returned book { found == findings.find(book, firm.stale_after) }
+      and any read_book(_, _, _, _) returned book { found == findings.find(book, firm.stale_after) }
+  }
+
+  // Both CSV files are checked for being incomplete, unless the analyst has waived that.
+  claim before delivery.mail_desks(_, _, _, day, _) {
+    inputs.read_closes(day: day, accept_incomplete: options.accept_incomplete) returned _
+      and inputs.read_prints(day: day, accept_incomplete: options.accept_incomplete) returned _
   }
 
   // The report is of that same mailing.
@@ -106,7 +113,8 @@ fn run(options: Options) -> Finished {
   }
 
   firm = reading(options.desks.path(), () => Firm.parse(io.read(options.desks.path())))
-  book = read_book(options.day, options.closes.path(), options.prints.path())
+  book =
+    read_book(options.day, options.closes.path(), options.prints.path(), options.accept_incomplete)
   found = findings.find(book, firm.stale_after)
   relay = relay_of(options)
   record = open_record(options.record.path(), options.day)

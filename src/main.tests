@@ -32,8 +32,8 @@ fn unassigned_section(run: CommandResult) -> Text {
   run.stdout.cut_text("\nUnassigned: ").1 else panic("every report has that section")
 }
 
-fn reconcile(day: Str = "2027-01-07") -> CommandResult {
-  run_command("--day {day} {inputs_options} --relay {mail_relay_address("relay")}")
+fn reconcile(day: Str = "2027-01-07", options: Str = "") -> CommandResult {
+  run_command("--day {day} {inputs_options} --relay {mail_relay_address("relay")} {options}")
 }
 
 fn with_tool(scene: fn()) {
@@ -93,6 +93,7 @@ test "a rerun mails nobody, and the next day's run mails everybody" {
     expect mail_counts() == [1, 1, 1]
 
     write_file("closes.csv", closes.replace("-01-07", "-01-08"))
+    write_file("prints.csv", prints.replace("-01-07", "-01-08"))
     expect reconcile("2027-01-08").exit_code == 0
     expect mail_counts() == [2, 2, 2]
   })
@@ -259,20 +260,22 @@ test "a spreadsheet's file reads the same" {
     expected = reconcile()
     for desk in desk_names { remove_file("record/2027-01-07.{desk}.json") }
     with_note = prints.replace(",", " , ").replace("\n", ",\"a\nnote\"\r\n\r\n")
-    write_file("prints.csv", "\u{feff}{with_note}")
+    write_file("prints.csv", "\u{feff}".repeat(each(1, 2)) + with_note)
     expect reconcile() == expected
   })
 }
 
 // Expects the command to stop with this message when the file has this text.
-fn expect_refused(file: Str, text: Str, message: Str) {
+fn expect_refused(file: Str, text: Str, message: Str, options: Str) {
   write_file(file, text)
-  expect reconcile() == CommandResult { exit_code: 2, stderr: "reconcile: {file}: {message}\n" }
+  expect reconcile(options: options)
+    == CommandResult { exit_code: 2, stderr: "reconcile: {file}: {message}\n" }
   expect mail_counts() == [0, 0, 0]
 }
 
 test "a mistake in the closes file stops the run" {
   with_tool(() => {
+    (ending, options) = each(("\n", ""), ("", "--accept-incomplete"))
     for (row, message) in [
       ("ACME,,,", "line 7: ACME is listed twice"),
       ("NEW,1,,2027-01-07T16:00:00Z", "line 7: a close needs a tick_size"),
@@ -287,15 +290,21 @@ test "a mistake in the closes file stops the run" {
         "line 7: the auction at 2027-01-06T16:00:00Z isn't on the trading day, 2027-01-07",
       ),
     ] {
-      expect_refused("closes.csv", closes + row, message)
+      expect_refused("closes.csv", closes + row + ending, message, options)
     }
   })
 }
 
 test "a mistake in the prints file stops the run" {
   with_tool(() => {
-    expect_refused("prints.csv", "", "the file is empty")
-    expect_refused("prints.csv", "instrument,price\n", "the header has no column named time")
+    (ending, options) = each(("\n", ""), ("", "--accept-incomplete"))
+    expect_refused("prints.csv", "", "the file is empty", "--accept-incomplete")
+    expect_refused(
+      "prints.csv",
+      "instrument,price\n",
+      "the header has no column named time",
+      options,
+    )
     for (row, message) in [
       ("\"ACME,2027-01-07T15:00:00Z,1", "line 8: a quote is never closed"),
       ("ACME,2027-01-07T15:", "line 8: a row has a different number of cells than the header"),
@@ -317,7 +326,7 @@ test "a mistake in the prints file stops the run" {
         "line 8: price: must be -10000000000 to 10000000000",
       ),
     ] {
-      expect_refused("prints.csv", prints + row, message)
+      expect_refused("prints.csv", prints + row + ending, message, options)
     }
   })
 }

@@ -13,16 +13,24 @@ relay = Relay()
 os.mkdir("record")
 
 
-def reconcile(*options, exit_code, **variables):
+def reconcile(*options, exit_code, piped_prints=None, **variables):
+    prints = f"{example}/prints.csv" if piped_prints is None else "/dev/stdin"
     run = subprocess.run(
         [os.environ["PROGRAM"], "--day", "2027-01-07", "--record", "record", "--relay", relay.address]
-        + ["--closes", f"{example}/closes.csv", "--prints", f"{example}/prints.csv"]
+        + ["--closes", f"{example}/closes.csv", "--prints", prints]
         + ["--desks", f"{example}/desks.json", *options],
-        env={**os.environ, **variables}, capture_output=True, text=True, timeout=60,
+        env={**os.environ, **variables}, input=piped_prints, capture_output=True, text=True, timeout=60,
     )
     assert run.returncode == exit_code, run
     return run
 
+
+# A file may come through a pipe, and is checked all the same.
+with open(f"{example}/prints.csv") as file:
+    whole = file.read()
+assert reconcile("--dry-run", exit_code=0, piped_prints=whole).stdout == reconcile("--dry-run", exit_code=0).stdout
+assert "--accept-incomplete" in reconcile("--no-tls", exit_code=2, piped_prints=whole[:-2]).stderr
+assert (relay.connections, os.listdir("record")) == (0, [])
 
 # Nothing goes out unencrypted unless that's asked for, and an unusable relay is tried only once.
 assert reconcile(exit_code=1).stdout.count("NOT SENT") == 3

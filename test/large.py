@@ -38,10 +38,10 @@ relay = Relay()
 os.mkdir("record")
 
 
-def reconcile(day):
+def reconcile(day, *options):
     return subprocess.check_output(
         [os.environ["PROGRAM"], "--day", day, "--closes", "closes.csv", "--prints", "prints.csv"]
-        + ["--desks", "desks.json", "--record", "record", "--relay", relay.address, "--no-tls"],
+        + ["--desks", "desks.json", "--record", "record", "--relay", relay.address, "--no-tls", *options],
         text=True, timeout=20,
     )
 
@@ -64,4 +64,4 @@ with open("desks.json", "w") as file:
     desk = {"name": "control", "address": "control@firm.example", "tolerance_ticks": 2, "rule": "true"}
     json.dump({"sender": "closes@firm.example", "stale_after_seconds": 900, "desks": [desk]}, file)
 
-assert f"\nAssigned: {2 * INSTRUMENTS}\n" in reconcile("2027-01-08")
+assert f"\nAssigned: {2 * INSTRUMENTS}\n" in reconcile("2027-01-08", "--accept-incomplete")
