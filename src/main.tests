@@ -76,6 +76,64 @@ test "an evening's report" {
   })
 }
 
+test "the auction's own trade hides no exception" {
+  with_tool(() => {
+    write_file(
+      "desks.json",
+      """
+        \{"sender": "closes@firm.example", "stale_after_seconds": 900, "desks": [
+          \{"name": "equities", "address": "equities@firm.example", "tolerance_ticks": 2, "rule": "true"}]}
+        """,
+    )
+    write_file(
+      "closes.csv",
+      """
+        instrument,close,tick_size,auction_time
+        ACME,100.00,0.01,2027-01-07T16:00:00-05:00
+        BOLT,25.50,0.05,2027-01-07T16:00:00-05:00
+        CORE,7.00,0.01,2027-01-07T16:00:00-05:00
+        DYNE,40.00,0.01,2027-01-07T16:00:00-05:00
+
+        """,
+    )
+    write_file(
+      "prints.csv",
+      """
+        instrument,time,price
+        ACME,2027-01-07T15:59:58-05:00,100.03
+        ACME,2027-01-07T21:00:00Z,100.00
+        BOLT,2027-01-07T16:00:00-05:00,25.50
+        CORE,2027-01-07T11:00:00-05:00,7.01
+        CORE,2027-01-07T16:00:00-05:00,7.00
+        DYNE,2027-01-07T12:00:00-05:00,41.00
+        DYNE,2027-01-07T15:59:59.999999999-05:00,40.02
+        DYNE,2027-01-07T16:00:00-05:00,45.00
+
+        """,
+    )
+    expect reconcile(options: "--dry-run") == CommandResult {
+      stdout: """
+        Closing prices for 2027-01-07: 3 exceptions
+
+        desk      exceptions  missed  mail
+        equities           3       0  would be sent, but this is a dry run
+
+        Assigned: 3
+        instrument  kind             close  last_sale  ticks  last_sale_time        desks
+        ACME        far_from_close  100.00     100.03      3  2027-01-07T20:59:58Z  equities
+        BOLT        no_last_sale     25.50                                          equities
+        CORE        stale_print       7.00       7.01      1  2027-01-07T16:00:00Z  equities
+
+        Unassigned: none
+
+        """,
+    }
+
+    expect reconcile().exit_code == 0
+    expect mails_to("equities") is [mail] and mail.contains("No print before the auction")
+  })
+}
+
 test "each desk gets one mail, with only its own exceptions" {
   with_tool(() => {
     _ = reconcile()
