@@ -19,9 +19,9 @@ pub type Book {
   // No print ever replaces or changes a close.
   claim every method { identical(@closes, old @closes) }
 
-  // A print from after the auction is never a last sale.
+  // A last sale is from strictly before the auction, so it's never the auction's own trade.
   claim every instrument, sale in @last_sales {
-    if @closes.get(instrument)?.auction is some(auction) { sale.at <= auction }
+    if @closes.get(instrument)?.auction is some(auction) { sale.at < auction }
   }
 
   // Only a listed instrument has an auction to be late for.
@@ -36,7 +36,7 @@ pub fn Book.new(take closes: Map<Text, Close>) -> Book {
 
 // Prints may come in any order. Of two with the same time, the one that's added later is the last.
 pub fn Book.add_print(edit self, instrument: Str, sale: Sale) {
-  spec is_late = (old @closes).get(instrument)?.auction is some(auction) and sale.at > auction
+  spec is_late = (old @closes).get(instrument)?.auction is some(auction) and sale.at >= auction
   spec was = (old @last_sales).get(instrument)
   spec is_earlier = was is some(last) and sale.at < last.at
   claim @last_sales.get(instrument) == if is_late or is_earlier { was } else { sale }

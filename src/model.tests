@@ -108,7 +108,7 @@ fn flags_of(evening: Evening, name: Name) -> List<Flag> {
   listing = evening.listings[Int(name)]
   auction = auction_of(listing)
   prints = evening.prints.filter(print => print.name == name).sorted_by(print => print.instant())
-  last_sale = prints.last_where(print => print.instant() <= (auction else 60))
+  last_sale = prints.last_where(print => print.instant() < (auction else 60))
   var cells = List<Text>(), gap = 0, tick = 1
   if listing is :closed_at(cents, _, _) { cells.push(price(cents)) }
   if last_sale is some(sale) {
