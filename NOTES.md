@@ -2,7 +2,6 @@
 
 ## Open questions about the spec
 - **Does a part of a tick count?** A trade can print between ticks. Here a part counts as a whole tick, so 2.5 ticks is 3, and is over a tolerance of 2. Rounding down would hide a difference that is greater than the tolerance.
-- **Is a print at the very time of the auction a last sale?** Here it is, since it isn't after the auction. If the prints file has the auction's own trade at that time, it will always match the close, and should be left out of the file.
 - **Whose tolerance applies when no desk wants an instrument's differences?** Here the desks file can give one. It's 0 otherwise, so that any such difference is listed as unassigned.
 - **What if a run can't tell whether the relay took a mail?** "Never twice" wins. The desk isn't mailed again, and the exceptions that no other desk got are listed as unassigned.
 - **What if the files are corrected after a desk was mailed?** Again "never twice" wins, and the new or changed exceptions that reach no other desk are listed as unassigned.
@@ -13,7 +12,7 @@
 - **Should every instrument with a digit be marked as text in the attachment?** Here it isn't, so Excel may show one such as `MAR27` as a date. The cure would put a visible `'` before `ESH7` and `7203` too.
 
 ## Rules that must always hold
-1. A trade printed after the closing auction never replaces or changes the official close, and is never the last sale that's compared with it.
+1. A trade printed at or after its instrument's closing auction never replaces or changes the official close, and is never the last sale that's compared with it.
 2. A desk is told of a difference that its rule picks exactly when the difference, in whole ticks and in either direction, is greater than that desk's tolerance.
 3. Every exception reaches at least one desk, or appears in the unassigned section. A mail has only reached a desk if it went to the address that the desk has now.
 4. No desk is mailed twice for a trading day, whatever failed and however many runs there are.
@@ -32,6 +31,7 @@
 - Each auction's date, as it's written, has to be the trading day. A print may be from any day, so long as one is dated on the trading day. That one may be for any instrument, and before or after its auction.
 - Instruments match exactly, apart from spaces around them. In a rule, `starts_with`, `contains` and `like` ignore the case of ASCII letters, and the other tests don't.
 - A rule with an unknown field or kind, or with a value that isn't a text, stops the run. So does a test that no kind passes, such as `kind like 'stale'`.
+- Times are compared to the nanosecond, and any further digits are dropped.
 - Of two prints with the same time, the later row is the last sale.
 - If an instrument has no auction time, its last sale is its latest print, and is never stale.
 - One instrument can have several exceptions, such as a last sale that's both far and stale. One that's absent from the closes file is `only_in_prints`, and not `missing_close`.

@@ -40,7 +40,9 @@ The two CSV files have a header, and may have other columns too. Times are writt
 - **[Closes](example/closes.csv):** `instrument,close,tick_size,auction_time`. A blank `close` is a
   missing close, and then the other two may be blank as well.
 - **[Prints](example/prints.csv):** `instrument,time,price`, in any order. An instrument's *last
-  sale* is its latest print that isn't after its auction.
+  sale* is its latest print from strictly before its auction, whatever offsets the two are written
+  in. So the auction's own trade doesn't count, **unless it's stamped earlier than `auction_time`.**
+  Then it's still a last sale, and hides the true one.
 - **[Desks](example/desks.json):** each desk's `name`, `address`, `tolerance_ticks` and `rule`, and
   the firm's `sender`, `stale_after_seconds` and `unassigned_tolerance_ticks`.
 
@@ -55,7 +57,7 @@ instruments with `in`, since hundreds of `or`s are slow.
 | `far_from_close` | The last sale is more ticks from the close than the desk's tolerance |
 | `missing_close` | The instrument's close is blank |
 | `stale_print` | The last sale is more than `stale_after_seconds` before the auction |
-| `no_last_sale` | All of the instrument's prints are after its auction |
+| `no_last_sale` | All of the instrument's prints are at or after its auction |
 | `only_in_closes` | The instrument has no prints |
 | `only_in_prints` | The instrument isn't in the closes file |
 
@@ -74,9 +76,9 @@ it, or else under **Unassigned** with the reason. Those are for the analyst to f
 
 ## What's proved, and what's tested
 Proved, with where each proof stops:
-- **Closes.** No print changes an official close, and none from after the auction becomes a last
-  sale. The close in an exception's row is the one that was read from the closes file. Reading the
-  files' values, writing a price as text, and a row's last sale and ticks, are only tested.
+- **Closes.** No print changes an official close, and none from the auction's time or later becomes
+  a last sale. The close in an exception's row is the one that was read from the closes file. Reading
+  the files' values, writing a price as text, and a row's last sale and ticks, are only tested.
 - **Kinds.** Given the closes and the last sales, each of the six kinds is found exactly when the
   table above says. A desk is owed a difference that its rule picks exactly when it's greater than
   the desk's tolerance. What a rule picks is only tested.

@@ -10,7 +10,7 @@ pub data Close { official: Official?, auction: Timestamp? }
 
 pub data Sale { price: Price, at: Timestamp }
 
-// Each of these is by instrument. `printed_late` has those with a print after their auction.
+// Each of these is by instrument. `printed_late` has those with a print at or after their auction.
 pub type Book {
   pub readonly closes: Map<Text, Close>,
   pub readonly last_sales: Map<Text, Sale> = Map(),
@@ -50,7 +50,7 @@ pub fn Book.add_print(edit self, instrument: Str, sale: Sale) {
       == ((old @printed_late).has(other) or (is_late and other == instrument))
   }
 
-  if @is_after_auction(instrument, sale.at) {
+  if @is_at_or_after_auction(instrument, sale.at) {
     @printed_late.add(instrument)
     return
   }
@@ -59,6 +59,6 @@ pub fn Book.add_print(edit self, instrument: Str, sale: Sale) {
   if sale.at >= last.at { last = sale }
 }
 
-fn Book.is_after_auction(self, instrument: Str, at: Timestamp) -> Bool {
-  @closes.get(instrument)?.auction is some(auction) and at > auction
+fn Book.is_at_or_after_auction(self, instrument: Str, at: Timestamp) -> Bool {
+  @closes.get(instrument)?.auction is some(auction) and at >= auction
 }

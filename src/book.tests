@@ -16,10 +16,11 @@ test "of two prints with the same time, the later row is the last sale" {
   expect book.last_sales.get("ACME") == sale(1, "15:59:00")
 }
 
-test "a print a nanosecond after the auction changes neither the close nor the last sale" {
-  book = book_with([sale(9, "16:00:00"), sale(99, "16:00:00.000000001")])
+test "a print at the auction, or a nanosecond after it, changes neither the close nor the last sale" {
+  late = sale(99, each("16:00:00", "16:00:00.000000001"))
+  book = book_with([sale(9, "15:59:59.999999999"), late])
   expect book.closes.get("ACME") == close(10)
-  expect book.last_sales.get("ACME") == sale(9, "16:00:00")
+  expect book.last_sales.get("ACME") == sale(9, "15:59:59.999999999")
   expect book.printed_late.has("ACME")
 }
 

@@ -8,7 +8,7 @@ pub table Kind   | title: Str {
   far_from_close | "Last sale far from the close"
   missing_close  | "Missing close"
   stale_print    | "Stale last sale"
-  no_last_sale   | "Printed only after the auction"
+  no_last_sale   | "No print before the auction"
   only_in_closes | "Only in the closes file"
   only_in_prints | "Only in the prints file"
 }
@@ -64,7 +64,7 @@ pub fn Finding.cells(self) -> List<Text> {
 
 // Returns the findings in order of instrument, and then of kind.
 pub fn find(book: Book, stale_after: StaleAfter) -> List<Finding> {
-  // A finding's close is the one in the closes file, and its last sale isn't from after the
+  // A finding's close is the one in the closes file, and its last sale is from before the
   // auction.
   claim every finding in result { carries_prices(finding, book) }
 
