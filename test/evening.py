@@ -64,9 +64,13 @@ assert [(row["instrument"], row["kind"], row["close"], row["last_sale"]) for row
 ]
 
 # An address that the relay won't take holds up no other desk.
-for refusal in ["550 5.1.1 no such user", "554 5.7.1 relay access denied", "452 4.2.2 mailbox full"]:
+for refusal in [
+    "550 5.1.1 no such user", "554 5.7.1 relay access denied", "452 4.2.2 mailbox full", "530 5.7.0 log in first",
+]:
     shutil.rmtree("record")
     os.mkdir("record")
     relay.accepted, relay.refusals = [], {"equities@firm.example": refusal}
-    assert "hasn't reached equities" in reconcile("--no-tls", exit_code=1).stdout
-    assert relay.recipients() == ["oil@firm.example", "control@firm.example"], refusal
+    for _ in range(2):
+        report = reconcile("--no-tls", exit_code=1).stdout
+        assert relay.recipients() == ["oil@firm.example", "control@firm.example"], refusal
+        assert report.count("NOT SENT") == 1 and "hasn't reached equities" in report, report
