@@ -16,11 +16,14 @@ class Relay(socketserver.ThreadingTCPServer):
         super().__init__(("127.0.0.1", 0), Session)
         self.address = "127.0.0.1:%d" % self.server_address[1]
         self.tls, self.login = tls, login
+        self.greeting, self.offers_pipelining = "220 ready", False
         self.connections = 0
         self.in_the_clear = set()  # the verbs of the commands that came without TLS
         self.logins = []  # each (user, password) that was tried
         self.accepted = []  # (recipient, bytes)
         self.refusals = {}  # the reply to each recipient that isn't accepted
+        self.refuses_at = "RCPT"  # the line that gets that reply, which may also be "DATA" or "."
+        self.hangs_up = False  # after such a reply
         self.deferring = set()  # recipients whose mail is deferred once all of it has arrived
         threading.Thread(target=self.serve_forever, daemon=True).start()
 
@@ -42,7 +45,7 @@ class Session(socketserver.BaseRequestHandler):
         self.lines = self.request.makefile("rb")
         self.is_encrypted, self.may_send = False, self.server.login is None
         try:
-            self.reply("220 ready")
+            self.reply(self.server.greeting)
             while line := self.lines.readline().decode():
                 verb = line.split()[0]
                 if not self.is_encrypted:
@@ -57,6 +60,7 @@ class Session(socketserver.BaseRequestHandler):
         if verb == "EHLO":
             offers = ["STARTTLS"] if self.server.tls and not self.is_encrypted else []
             offers += ["AUTH PLAIN"] if self.server.login else []
+            offers += ["PIPELINING"] if self.server.offers_pipelining else []
             self.reply("".join(f"250-{offer}\r\n" for offer in ["relay", *offers]) + "250 HELP")
         elif verb == "STARTTLS":
             self.reply("220 go on")
@@ -70,12 +74,26 @@ class Session(socketserver.BaseRequestHandler):
         elif not self.may_send:
             self.reply("530 5.7.0 log in first")
         elif verb == "DATA":
-            self.receive_mail()
+            if self.recipient is None:
+                self.reply("554 5.5.1 no valid recipients")
+            elif not self.refuse("DATA"):
+                self.receive_mail()
         elif verb == "RCPT":
             self.recipient = line.split("<")[1].split(">")[0]
-            self.reply(self.server.refusals.get(self.recipient, "250 ok"))
+            if not self.refuse("RCPT"):
+                self.reply("250 ok")
         else:
             self.reply("250 ok")
+
+    def refuse(self, line):
+        """Refuses the recipient if this is the line to do that at, and returns whether it did."""
+        if line != self.server.refuses_at or self.recipient not in self.server.refusals:
+            return False
+        self.reply(self.server.refusals[self.recipient])
+        self.recipient = None
+        if self.server.hangs_up:
+            self.request.shutdown(socket.SHUT_WR)
+        return True
 
     def receive_mail(self):
         self.reply("354 go on")
@@ -83,6 +101,8 @@ class Session(socketserver.BaseRequestHandler):
         for line in self.lines:
             if line != b".\r\n":
                 lines.append(line.removeprefix(b"."))
+            elif self.refuse("."):
+                return
             elif self.recipient in self.server.deferring:
                 return self.reply("451 try later")
             else:
