@@ -19,12 +19,13 @@
 5. A desk gets only the exceptions that its rule picks.
 6. Nobody is mailed on the strength of a file that couldn't be read in full.
 7. Nobody is mailed from files that fail one of README.md's three checks for being incomplete, unless the analyst passes `--accept-incomplete`.
+8. A desk that the relay would take gets its one mail, whichever other addresses the relay refuses.
 
 ## Other rules
 - A desk with no exceptions is mailed too, and told so.
 - A desk has one address. Use a mailing list for several people.
 - A desk's name is lower-case letters, digits, `-` and `_`. The record knows a desk by its name, or by its address, whatever its capitals, unless the desk that was mailed there is still in the desks file with the same name and address.
-- Once the relay proves to be down, refuses the login or asks for one, the run tries no more desks. That's so even if it asks only for one desk's address.
+- The run tries no more desks once the relay is down, refuses the login, asks for one before any address is named, or answers an address with 421 (closing down). Any other refusal is one desk's trouble alone. That includes a login that's wanted for its address or for its mail, and a 421 for the sender or for the mail itself.
 - A run waits while another is using the record folder. A damaged entry for the day stops the run.
 - One bad row stops the run, and so does an instrument that's listed twice in the closes file. So does a file with no header, even with `--accept-incomplete`.
 - A last line with no line break is reported as cut off, whatever else is wrong with it.

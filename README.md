@@ -64,7 +64,8 @@ instruments with `in`, since hundreds of `or`s are slow.
 ## The report
 It shows what became of each desk's mail, and then each exception, under **Assigned** if a desk got
 it, or else under **Unassigned** with the reason. Those are for the analyst to follow up.
-- `NOT SENT`: the relay didn't take the mail. Mend the cause and run it again.
+- `NOT SENT`: the relay didn't take the mail. Mend the cause and run it again. A refused address
+  holds up no other desk, unless the relay says that it's closing down.
 - `UNCONFIRMED`: the relay may have taken the mail, so it won't be sent again. If you find that it
   never arrived, delete `DAY.DESK.json` from the record folder, and run it again. DESK is the name
   that the desk had then.
@@ -84,7 +85,7 @@ Proved, with where each proof stops:
   the desk's tolerance. What a rule picks is only tested.
 - **Mails.** A desk's mail is addressed to it alone, and its attachment reads back as one row for
   each exception that it's owed, and no others. The subject and the summary table are only tested,
-  and so is that the mail arrives when the relay works.
+  and so is that the mail arrives when the relay works, whichever other addresses it refuses.
 - **Nothing is lost.** Every desk has an outcome. An exception counts as received only if it was in
   a mail that the relay took, or is in an earlier run's confirmed entry for the desk's present
   address, or this is a dry run. The printed report has a row for every exception: under Assigned if
@@ -116,7 +117,7 @@ How the rest is tested:
 - Simulations kill a run, cut the power, fail the disk and lose replies partway through, and have
   runs overlap.
 - Scripts run the built program against a relay on a real socket. They try STARTTLS with a login and
-  a private root, impostors, a wrong password, and a relay that keeps a mail without saying so. They
-  need `python3` and `openssl`.
+  a private root, impostors, a wrong password, every refusal of an address, and a relay that keeps a
+  mail without saying so. They need `python3` and `openssl`.
 - Size: 2 million prints for 20,000 instruments take a second or two, and about 30 MB. A script
   checks that the time grows in step with the prints, the exceptions and the desks.

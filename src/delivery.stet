@@ -215,8 +215,25 @@ fn settle(record: Record, entry: Entry, is_recorded: Bool, verdict: error.Verdic
         record.withdraw(entry) catch failure { return :unconfirmed("{failure.unquoted()}") }
       }
 
-      if verdict is :busy(_) { :relay_unusable(describe(e)) } else { :not_sent(describe(e)) }
+      why = describe(e)
+      if is_relay_unusable(why, verdict is :busy(_)) {
+        :relay_unusable(why)
+      } else {
+        :not_sent(why)
+      }
     }
+  }
+}
+
+// Once a desk's address has been named, a refusal is that desk's trouble alone, unless the relay
+// answers the address by closing down. The library's `:busy` can't decide that, since it's given
+// for every 530. A verdict has the reply's code and stage only in the library's own words, as in
+// "(530 5.7.0 at recipients" or "(at data)", so test/refusals.py checks those against a real relay.
+fn is_relay_unusable(why: Str, is_busy: Bool) -> Bool {
+  match mail.Stage.all.first_where(stage => why.contains("at {stage.name}")) {
+    some(:recipients) => why.contains("(421 ")
+    some(:data | :body | :end_of_data) => false
+    else => is_busy
   }
 }
 

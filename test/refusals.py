@@ -60,9 +60,9 @@ for pipelining, hangs_up in itertools.product([False, True], repeat=2):
     for at, reply in itertools.product([0, 1], ["421 4.3.2 closing down", "421-closing\r\n421 down"]):
         check(DESKS[:at], at + 1, refusals={DESKS[at]: reply}, **manner)
 
-# Nor if it's unusable before any address is named. tls.py has a login that's refused.
+    # Nor if it wants a login for the sender. tls.py has a login that's refused.
+    check([], 1, login=("ann", "secret"), **manner)
+
+# Nor if it won't begin.
 for greeting in ["421 4.3.2 closing down", "554 no service", "530 5.7.0 not at recipients"]:
     check([], 1, greeting=greeting)
-
-for pipelining in [False, True]:
-    check([], 1, login=("ann", "secret"), offers_pipelining=pipelining)

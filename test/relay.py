@@ -23,7 +23,7 @@ class Relay(socketserver.ThreadingTCPServer):
         self.accepted = []  # (recipient, bytes)
         self.refusals = {}  # the reply to each recipient that isn't accepted
         self.refuses_at = "RCPT"  # the line that gets that reply, which may also be "DATA" or "."
-        self.hangs_up = False  # after such a reply
+        self.hangs_up = False  # after such a reply, or after asking for a login
         self.deferring = set()  # recipients whose mail is deferred once all of it has arrived
         threading.Thread(target=self.serve_forever, daemon=True).start()
 
@@ -72,7 +72,7 @@ class Session(socketserver.BaseRequestHandler):
             self.may_send = login == self.server.login
             self.reply("235 welcome" if self.may_send else "535 5.7.8 wrong password")
         elif not self.may_send:
-            self.reply("530 5.7.0 log in first")
+            self.send_refusal("530 5.7.0 log in first")
         elif verb == "DATA":
             if self.recipient is None:
                 self.reply("554 5.5.1 no valid recipients")
@@ -89,11 +89,14 @@ class Session(socketserver.BaseRequestHandler):
         """Refuses the recipient if this is the line to do that at, and returns whether it did."""
         if line != self.server.refuses_at or self.recipient not in self.server.refusals:
             return False
-        self.reply(self.server.refusals[self.recipient])
+        self.send_refusal(self.server.refusals[self.recipient])
         self.recipient = None
+        return True
+
+    def send_refusal(self, text):
+        self.reply(text)
         if self.server.hangs_up:
             self.request.shutdown(socket.SHUT_WR)
-        return True
 
     def receive_mail(self):
         self.reply("354 go on")
