@@ -1,15 +1,7 @@
 # Notes
 
 ## Open questions about the spec
-- **Does a part of a tick count?** A trade can print between ticks. Here a part counts as a whole tick, so 2.5 ticks is 3, and is over a tolerance of 2. Rounding down would hide a difference that is greater than the tolerance.
-- **Whose tolerance applies when no desk wants an instrument's differences?** Here the desks file can give one. It's 0 otherwise, so that any such difference is listed as unassigned.
-- **What if a run can't tell whether the relay took a mail?** "Never twice" wins. The desk isn't mailed again, and the exceptions that no other desk got are listed as unassigned.
-- **What if the files are corrected after a desk was mailed?** Again "never twice" wins, and the new or changed exceptions that reach no other desk are listed as unassigned.
-- **What if a desk's address is changed after it was mailed?** "Never twice" wins here too. The desk isn't mailed again, and counts as having got nothing, since the old address may have been wrong. The alternative is to mail the new address.
-- **What if a desk's name and its address now belong to two different desks?** Either could be the one that was mailed, so neither is mailed again that day. Only the one with the address counts as having that mail.
-- **Is a desk whose name and address have both changed a new desk?** Here it is, even if they changed in separate runs, so it's mailed again at its new address. Only a lasting id for each desk could tell.
-- **What if two desks share an address, and one is renamed or removed after it was mailed?** If the other has no mail yet, it's taken for the renamed one, and isn't mailed that day. What it's owed and wasn't in that mail is counted as missed.
-- **Should every instrument with a digit be marked as text in the attachment?** Here it isn't, so Excel may show one such as `MAR27` as a date. The cure would put a visible `'` before `ESH7` and `7203` too.
+None.
 
 ## Rules that must always hold
 1. A trade printed at or after its instrument's closing auction never replaces or changes the official close, and is never the last sale that's compared with it.
@@ -25,6 +17,12 @@
 - A desk with no exceptions is mailed too, and told so.
 - A desk has one address. Use a mailing list for several people.
 - A desk's name is lower-case letters, digits, `-` and `_`. The record knows a desk by its name, or by its address, whatever its capitals, unless the desk that was mailed there is still in the desks file with the same name and address.
+- A desk whose address is changed after it was mailed isn't mailed again that day. It counts as having got nothing, since the old address may have been wrong.
+- If a mailed desk's name and its address now belong to two different desks, neither is mailed again that day. Only the one with the address counts as having that mail.
+- A desk whose name and address have both changed is a new desk, even if they changed in separate runs. So it's mailed again, at its new address.
+- If two desks share an address, and the one that was mailed is renamed or removed, the other is taken for it, and gets no mail that day if it has none yet. What it's owed and wasn't in that mail is counted as missed.
+- If a run can't tell whether the relay took a mail, the desk isn't mailed again. Its exceptions that no other desk got are listed as unassigned.
+- If the files are corrected after a desk was mailed, it isn't mailed again. The new or changed exceptions that reach no other desk are listed as unassigned.
 - The run tries no more desks once the relay is down, refuses the login, asks for one before any address is named, or answers an address with 421 (closing down). Any other refusal is one desk's trouble alone. That includes a login that's wanted for its address or for its mail, and a 421 for the sender or for the mail itself.
 - A run waits while another is using the record folder. A damaged entry for the day stops the run.
 - One bad row stops the run, and so does an instrument that's listed twice in the closes file. So does a file with no header, even with `--accept-incomplete`.
@@ -37,4 +35,6 @@
 - If an instrument has no auction time, its last sale is its latest print, and is never stale.
 - One instrument can have several exceptions, such as a last sale that's both far and stale. One that's absent from the closes file is `only_in_prints`, and not `missing_close`.
 - A price has up to 8 decimal places, and is within 10 billion of zero on either side. Ticks are negative when the last sale is below the close.
-- Mails and the report show times in UTC. In the attachment, a `'` goes before an instrument that a spreadsheet would run as a formula or change as a number.
+- A part of a tick counts as a whole one, so 2.5 ticks is 3, and is over a tolerance of 2.
+- A difference that no desk's rule picks is judged by `unassigned_tolerance_ticks`. That's 0 unless the desks file gives it, so that any such difference is listed as unassigned.
+- Mails and the report show times in UTC. In the attachment, a `'` goes before an instrument that a spreadsheet would run as a formula or change as a number. No other instrument is marked, so Excel may show one such as `MAR27` as a date.
