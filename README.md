@@ -101,6 +101,7 @@ Proved, with where each proof stops:
 - **Bad input.** Nobody is mailed until all three files have been read, with no unreadable row passed
   over. Exit code 2 means that nobody was mailed. A run that prints its report exits with 0 only if
   all that each desk is owed counts as received. A dry run sends nothing and writes no entry.
+  That a CSV file's lines run to its very end is only tested.
 - **Incomplete files.** Without `--accept-incomplete`, nobody is mailed unless each line that was read
   from the two CSV files ended with a line break, each file had a row, and some print's time began
   with the trading day. Splitting a file into lines, keeping a time's text, and that a complete file
