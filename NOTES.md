@@ -12,6 +12,9 @@ None.
 6. Nobody is mailed on the strength of a file that couldn't be read in full.
 7. Nobody is mailed from files that fail one of README.md's three checks for being incomplete, unless the analyst passes `--accept-incomplete`.
 8. A desk that the relay would take gets its one mail, whichever other addresses the relay refuses.
+9. The last sale is never a cancelled or excluded trade, or a price that was corrected away.
+10. Apart from ties in time, the order of the rows never changes the report.
+11. No amendment changes a close, or makes a last sale of a trade printed at or after the auction.
 
 ## Other rules
 - A desk with no exceptions is mailed too, and told so.
@@ -27,13 +30,19 @@ None.
 - A run waits while another is using the record folder. A damaged entry for the day stops the run.
 - One bad row stops the run, and so does an instrument that's listed twice in the closes file. So does a file with no header, even with `--accept-incomplete`.
 - A last line with no line break is reported as cut off, whatever else is wrong with it.
-- Each auction's date, as it's written, has to be the trading day. A print may be from any day, so long as one is dated on the trading day. That one may be for any instrument, and before or after its auction.
-- Instruments match exactly, apart from spaces around them. In a rule, `starts_with`, `contains` and `like` ignore the case of ASCII letters, and the other tests don't.
+- Each auction's date, as it's written, has to be the trading day. A print may be from any day, so long as one is dated on the trading day. That one may be for any instrument, before or after its auction, and even cancelled or excluded. An amendment doesn't count.
+- Instruments and trade IDs match exactly, apart from spaces around them. In a rule, `starts_with`, `contains` and `like` ignore the case of ASCII letters, and the other tests don't.
 - A rule with an unknown field or kind, or with a value that isn't a text, stops the run. So does a test that no kind passes, such as `kind like 'stale'`.
 - Times are compared to the nanosecond, and any further digits are dropped.
-- Of two prints with the same time, the later row is the last sale.
-- If an instrument has no auction time, its last sale is its latest print, and is never stale.
-- One instrument can have several exceptions, such as a last sale that's both far and stale. One that's absent from the closes file is `only_in_prints`, and not `missing_close`.
+- Of two prints with the same time, the later row is the last sale. A corrected trade keeps its own row.
+- If an instrument has no auction time, its last sale is its latest eligible print, and is never stale.
+- A tab or a line break counts as a space, both between a print's codes and in a listed code.
+- An empty `excluded_conditions` lists no code. With no listed code the `condition` column isn't read, and with no `action` column the `trade_id` column isn't.
+- Column names and actions are in lower case. A column named `Action` is just another column, and an action of `Cancel` stops the run.
+- Every amendment needs a time that can be read, even a cancel. It may be on any day, and even before its trade's time.
+- Two trades with the same instrument and ID stop the run even if that ID is cancelled. Any number of trades may have a blank ID.
+- A trade's or a correction's price has to be readable even if the trade is cancelled, excluded or corrected again.
+- One instrument can have several exceptions, such as a last sale that's both far and stale. One that's absent from the closes file is `only_in_prints`, and not `missing_close` or `no_last_sale`, so long as it has a trade that isn't cancelled.
 - A price has up to 8 decimal places, and is within 10 billion of zero on either side. Ticks are negative when the last sale is below the close.
 - A part of a tick counts as a whole one, so 2.5 ticks is 3, and is over a tolerance of 2.
 - A difference that no desk's rule picks is judged by `unassigned_tolerance_ticks`. That's 0 unless the desks file gives it, so that any such difference is listed as unassigned.
