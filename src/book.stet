@@ -10,11 +10,15 @@ pub data Close { official: Official?, auction: Timestamp? }
 
 pub data Sale { price: Price, at: Timestamp }
 
-// Each of these is by instrument. `printed_late` has those with a print at or after their auction.
+// A trade is excluded if its condition has a code that the firm lists.
+pub data Print { sale: Sale, is_excluded: Bool }
+
+// Each of these is by instrument. `printed_ineligible` has those with a print that can't be a last
+// sale, because it's excluded, or is at or after their auction.
 pub type Book {
   pub readonly closes: Map<Text, Close>,
   pub readonly last_sales: Map<Text, Sale> = Map(),
-  pub readonly printed_late: Set<Text> = Set(),
+  pub readonly printed_ineligible: Set<Text> = Set(),
 }
   // No print ever replaces or changes a close.
   claim every method { identical(@closes, old @closes) }
@@ -24,39 +28,38 @@ pub type Book {
     if @closes.get(instrument)?.auction is some(auction) { sale.at < auction }
   }
 
-  // Only a listed instrument has an auction to be late for.
-  claim every instrument in @printed_late { @closes.has(instrument) }
-
 pub fn Book.new(take closes: Map<Text, Close>) -> Book {
   claim identical(result.closes, old closes) and result.last_sales.is_empty()
-  claim result.printed_late.is_empty()
+  claim result.printed_ineligible.is_empty()
 
   Book { closes }
 }
 
 // Prints may come in any order. Of two with the same time, the one that's added later is the last.
-pub fn Book.add_print(edit self, instrument: Str, sale: Sale) {
+pub fn Book.add_print(edit self, instrument: Str, print: Print) {
+  spec sale = print.sale
   spec is_late = (old @closes).get(instrument)?.auction is some(auction) and sale.at >= auction
+  spec is_ineligible = is_late or print.is_excluded
   spec was = (old @last_sales).get(instrument)
   spec is_earlier = was is some(last) and sale.at < last.at
-  claim @last_sales.get(instrument) == if is_late or is_earlier { was } else { sale }
+  claim @last_sales.get(instrument) == if is_ineligible or is_earlier { was } else { sale }
   claim every other: Text {
     if other != instrument { @last_sales.get(other) == (old @last_sales).get(other) }
   }
 
-  // A late print still shows that its instrument traded.
+  // A late or excluded print still shows that its instrument traded.
   claim every other: Text {
-    @printed_late.has(other)
-      == ((old @printed_late).has(other) or (is_late and other == instrument))
+    @printed_ineligible.has(other)
+      == ((old @printed_ineligible).has(other) or (is_ineligible and other == instrument))
   }
 
-  if @is_at_or_after_auction(instrument, sale.at) {
-    @printed_late.add(instrument)
+  if print.is_excluded or @is_at_or_after_auction(instrument, print.sale.at) {
+    @printed_ineligible.add(instrument)
     return
   }
 
-  edit last = @last_sales.get_or_insert(instrument, sale)
-  if sale.at >= last.at { last = sale }
+  edit last = @last_sales.get_or_insert(instrument, print.sale)
+  if print.sale.at >= last.at { last = print.sale }
 }
 
 fn Book.is_at_or_after_auction(self, instrument: Str, at: Timestamp) -> Bool {

@@ -8,7 +8,7 @@ pub table Kind   | title: Str {
   far_from_close | "Last sale far from the close"
   missing_close  | "Missing close"
   stale_print    | "Stale last sale"
-  no_last_sale   | "No print before the auction"
+  no_last_sale   | "No eligible print before the auction"
   only_in_closes | "Only in the closes file"
   only_in_prints | "Only in the prints file"
 }
@@ -80,14 +80,17 @@ pub fn find(book: Book, stale_after: StaleAfter) -> List<Finding> {
 fn instruments_in(book: Book) -> List<Text> {
   claim every instrument: Text { result.has(instrument) == is_in_a_file(book, instrument) }
 
-  unlisted = book.last_sales.keys().filter(instrument => not book.closes.has(instrument))
-  (book.closes.keys() + unlisted).sorted()
+  in_prints = book.last_sales.keys() + book.printed_ineligible.keys()
+  unlisted = in_prints.filter(instrument => not book.closes.has(instrument))
+  var instruments = (book.closes.keys() + unlisted).sorted()
+  instruments.dedup()
+  instruments
 }
 
 spec fn is_in_a_file(book: Book, instrument: Str) -> Bool {
   book.closes.has(instrument)
     or book.last_sales.has(instrument)
-    or book.printed_late.has(instrument)
+    or book.printed_ineligible.has(instrument)
 }
 
 spec fn carries_prices(finding: Finding, book: Book) -> Bool {
@@ -100,7 +103,7 @@ spec fn carries_prices(finding: Finding, book: Book) -> Bool {
 spec fn is_due(kind: Kind, book: Book, instrument: Str, stale_after: StaleAfter) -> Bool {
   is_listed = book.closes.has(instrument)
   has_last_sale = book.last_sales.has(instrument)
-  has_prints = has_last_sale or book.printed_late.has(instrument)
+  has_prints = has_last_sale or book.printed_ineligible.has(instrument)
   match kind {
     :far_from_close => book.closes.get(instrument)?.official is some(official)
       and book.last_sales.get(instrument) is some(sale)
@@ -109,7 +112,7 @@ spec fn is_due(kind: Kind, book: Book, instrument: Str, stale_after: StaleAfter)
     :stale_print => book.closes.get(instrument)?.auction is some(auction)
       and book.last_sales.get(instrument) is some(sale)
       and nanoseconds(auction) - nanoseconds(sale.at) > stale_after * 1_000_000_000
-    :no_last_sale => has_prints and not has_last_sale
+    :no_last_sale => is_listed and has_prints and not has_last_sale
     :only_in_closes => is_listed and not has_prints
     :only_in_prints => has_prints and not is_listed
   }
@@ -154,8 +157,8 @@ fn applies(kind: Kind, book: Book, instrument: Str, stale_after: StaleAfter) -> 
     :stale_print => close.auction is some(auction)
       and last_sale is some(sale)
       and is_stale(sale.at, auction, stale_after)
-    :no_last_sale => last_sale is none and book.printed_late.has(instrument)
-    :only_in_closes => last_sale is none and not book.printed_late.has(instrument)
+    :no_last_sale => last_sale is none and book.printed_ineligible.has(instrument)
+    :only_in_closes => last_sale is none and not book.printed_ineligible.has(instrument)
     :only_in_prints => false
   }
 }

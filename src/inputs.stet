@@ -5,7 +5,7 @@ import io
 import streams
 import system
 import time { Date, Timestamp }
-import ./book { Book, Close, Official, Sale }
+import ./book { Book, Close, Official, Print, Sale }
 import ./prices { Price, TickSize }
 
 type Instrument = Text where not it.is_empty(), "can't be blank"
@@ -73,7 +73,8 @@ pub fn read_prints(file: Path, day: Date, accept_incomplete: Bool, edit book: Bo
   var has_print_on_day = false
   each_row<PrintRow>(file, accept_incomplete, row => {
     has_print_on_day = has_print_on_day or is_written_on(row.time.written, day)
-    book.add_print(row.instrument, Sale { price: row.price, at: row.time.at })
+    sale = Sale { price: row.price, at: row.time.at }
+    book.add_print(row.instrument, Print { sale, is_excluded: false })
   })
 
   if not has_print_on_day and not accept_incomplete {

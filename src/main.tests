@@ -130,7 +130,7 @@ test "the auction's own trade hides no exception" {
     }
 
     expect reconcile().exit_code == 0
-    expect mails_to("equities") is [mail] and mail.contains("No print before the auction")
+    expect mails_to("equities") is [mail] and mail.contains("No eligible print before the auction")
   })
 }
 

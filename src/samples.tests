@@ -1,7 +1,7 @@
 // Values for the other tests to build on. The trading day is 2027-01-07, with an auction at 16:00.
 import smtp { Address }
 import time { Timestamp }
-import ./book { Close, Official, Sale }
+import ./book { Close, Official, Print, Sale }
 import ./desks { Desk }
 import ./findings { Finding, Kind }
 import ./prices { Price, Tolerance }
@@ -16,6 +16,14 @@ pub fn close(price: Price) -> Close {
 }
 
 pub fn sale(price: Price, time_of_day: Str) -> Sale { Sale { price, at: at(time_of_day) } }
+
+pub fn regular(price: Price, time_of_day: Str) -> Print {
+  Print { sale: sale(price, time_of_day), is_excluded: false }
+}
+
+pub fn excluded(price: Price, time_of_day: Str) -> Print {
+  Print { sale: sale(price, time_of_day), is_excluded: true }
+}
 
 // A finding with no prices, which is all that a rule looks at.
 pub fn finding(instrument: Str, kind: Kind) -> Finding {
