@@ -1,6 +1,7 @@
 // The desks file: who is told of what, and the limits that apply to the whole firm.
 import json { Json }
 import smtp { Address }
+import ./conditions { Code }
 import ./findings { StaleAfter }
 import ./inputs { Invalid }
 import ./prices { Tolerance }
@@ -19,6 +20,7 @@ pub data Firm {
   sender: Address,
   stale_after: StaleAfter,
   unassigned_tolerance: Tolerance,  // for a difference that no desk's rule picks
+  excluded_conditions: List<Code>,
   desks: List<Desk>,
 }
 
@@ -26,6 +28,7 @@ data FirmFile is Json {
   sender: Text,
   stale_after_seconds: StaleAfter,
   unassigned_tolerance_ticks: Tolerance = 0,
+  excluded_conditions: List<Code> = [],
   desks: List<DeskEntry>,
 }
 
@@ -42,6 +45,7 @@ pub fn Firm.parse(source: [u8]) -> Firm {
     sender: parse_address(file.sender),
     stale_after: file.stale_after_seconds,
     unassigned_tolerance: file.unassigned_tolerance_ticks,
+    excluded_conditions: file.excluded_conditions,
     desks: file.desks.map(entry => entry.to_desk()),
   }
 }

@@ -15,6 +15,14 @@ test "a desks file is read" {
   expect firm.desks[0].address.as_str() == "oil@firm.example"
 }
 
+test "a listed code can't be blank or hold a space" {
+  code = each("", " ", "I Z", " I", "I ", `I\t`)
+  file =
+    file_with(entry).replace(`"desks"`, `"excluded_conditions": ["Z", "` + code + `"], "desks"`)
+  expect Firm.parse(file) fails Invalid { message }
+    and message == `"excluded_conditions[1]": can't be blank or hold a space`
+}
+
 test "two desks can't share a name" {
   expect_refused("{entry}, {entry}", "two desks are named oil")
 }

@@ -6,7 +6,9 @@ import streams
 import system
 import time { Date, Timestamp }
 import ./book { Book, Close, Official, Print, Sale }
+import ./conditions { Code }
 import ./prices { Price, TickSize }
+import ./tape { Counts }
 
 type Instrument = Text where not it.is_empty(), "can't be blank"
 
@@ -19,6 +21,8 @@ data CloseRow is Csv {
 }
 
 data PrintRow is Csv { instrument: Instrument, time: PrintTime, price: Price }
+
+data ConditionCell is Csv { condition: Text }
 
 // A print's date also counts as it's written, so its text is kept beside its instant.
 type PrintTime { at: Timestamp, written: Text }
@@ -44,42 +48,81 @@ fn incomplete(reason: Str) -> Invalid {
 pub fn read_closes(file: Path, day: Date, accept_incomplete: Bool) -> Map<Text, Close> {
   claim if succeeds {
     each_row(file: file, accept_incomplete: accept_incomplete) returned _
+      and csv.LineReader.decode never failed
       and CloseRow.to_close never failed
   }
 
   var closes = Map<Text, Close>()
-  each_row<CloseRow>(file, accept_incomplete, row => {
-    if closes.has(row.instrument) {
-      fail InvalidRow { reason: "{row.instrument} is listed twice" }
-    }
+  each_row(
+    file,
+    accept_incomplete,
+    header => require_columns<CloseRow>(header),
+    cells => {
+      row = decode<CloseRow>(cells)
+      if closes.has(row.instrument) {
+        fail InvalidRow { reason: "{row.instrument} is listed twice" }
+      }
 
-    closes[row.instrument] = row.to_close(day)
-  })
+      closes[row.instrument] = row.to_close(day)
+    },
+  )
 
   closes
 }
 
-// The prints aren't kept, so the file can be of any size.
-pub fn read_prints(file: Path, day: Date, accept_incomplete: Bool, edit book: Book) {
+// The prints aren't kept, so the file can be of any size. Returns the counts if a code is listed.
+pub fn read_prints(
+  file: Path,
+  day: Date,
+  excluded_codes: [Code],
+  accept_incomplete: Bool,
+  edit book: Book,
+) -> Counts? {
   claim identical(book.closes, old book.closes)
   claim if succeeds {
     each_row(file: file, accept_incomplete: accept_incomplete) returned _
+      and csv.LineReader.decode never failed
   }
 
   claim if succeeds and not accept_incomplete {
     any csv.LineReader.decode<PrintRow> returned row { row.time.written.starts_with("{day}") }
   }
 
-  var has_print_on_day = false
-  each_row<PrintRow>(file, accept_incomplete, row => {
-    has_print_on_day = has_print_on_day or is_written_on(row.time.written, day)
-    sale = Sale { price: row.price, at: row.time.at }
-    book.add_print(row.instrument, Print { sale, is_excluded: false })
-  })
+  var has_print_on_day = false, counts = Counts {}
+  each_row(
+    file,
+    accept_incomplete,
+    header => check_prints_header(header, excluded_codes),
+    cells => {
+      row = decode<PrintRow>(cells)
+      has_print_on_day = has_print_on_day or is_written_on(row.time.written, day)
+      sale = Sale { price: row.price, at: row.time.at }
+      print = Print { sale, is_excluded: has_excluded_code(cells, excluded_codes) }
+      book.add_print(row.instrument, print)
+      counts.add(print)
+    },
+  )
 
   if not has_print_on_day and not accept_incomplete {
     fail incomplete("no print is dated on the trading day, {day}")
   }
+
+  if excluded_codes.is_empty() { none } else { counts }
+}
+
+fn check_prints_header(header: [Text], excluded_codes: [Code]) {
+  require_columns<PrintRow>(header)
+  if not excluded_codes.is_empty() and not has_column(header, "condition") {
+    fail Invalid {
+      message: "the header has no column named condition, which excluded_conditions needs",
+    }
+  }
+}
+
+// With no code listed, the column isn't read, and needn't be there.
+fn has_excluded_code(cells: csv.LineReader, excluded_codes: [Code]) -> Bool {
+  not excluded_codes.is_empty()
+    and conditions.is_excluded(decode<ConditionCell>(cells).condition, excluded_codes)
 }
 
 fn CloseRow.to_close(self, day: Date) -> Close {
@@ -107,12 +150,20 @@ fn parse_auction_time(text: Str, day: Date) -> Timestamp? {
 
 fn is_written_on(time: Str, day: Date) -> Bool { time.starts_with("{day}") }
 
-fn each_row<T: Csv + Owned>(file: Path, accept_incomplete: Bool, handle: fn(T) fails InvalidRow) {
+fn decode<T: Csv + Owned>(cells: csv.LineReader) -> T {
+  cells.decode<T>(csv.RecordOptions { trim_cells: true })
+}
+
+fn each_row(
+  file: Path,
+  accept_incomplete: Bool,
+  check_header: fn([Text]) fails Invalid,
+  handle: fn(csv.LineReader) fails csv.RecordError | InvalidRow,
+) {
   // The file is read to its end, and no row that can't be read is passed over.
   claim if succeeds {
     last next_line returned false
       and csv.LineReader.add_line never returned :invalid(_)
-      and csv.LineReader.decode never failed
       and last csv.LineReader.is_mid_row returned false
   }
 
@@ -131,7 +182,7 @@ fn each_row<T: Csv + Owned>(file: Path, accept_incomplete: Bool, handle: fn(T) f
     ) {
       :row => {
         has_rows = true
-        handle(rows.decode<T>(csv.RecordOptions { trim_cells: true })) catch e {
+        handle(rows) catch e {
           fail match e {
             csv.RecordError(cell) => Invalid {
               message: "line {cell.line}: {cell.column}: {cell.message}",
@@ -141,7 +192,7 @@ fn each_row<T: Csv + Owned>(file: Path, accept_incomplete: Bool, handle: fn(T) f
         }
       }
       :need_input => if not has_header and not rows.names.is_empty() {
-        require_columns(rows.names, csv.column_names<T>())
+        check_header(rows.names)
         has_header = true
       }
       :invalid(kind) => fail Invalid { message: "line {rows.error_line()}: {kind.message()}" }
@@ -179,10 +230,12 @@ fn next_line(
   has_line
 }
 
-fn require_columns(header: [Text], columns: [Text]) {
-  for column in columns {
-    if not header.any(name => name.trim() == column) {
+fn require_columns<T: Csv>(header: [Text]) {
+  for column in csv.column_names<T>() {
+    if not has_column(header, column) {
       fail Invalid { message: "the header has no column named {column}" }
     }
   }
 }
+
+fn has_column(header: [Text], column: Str) -> Bool { header.any(name => name.trim() == column) }

@@ -7,12 +7,14 @@ import system
 import time { Date }
 import server/mail
 import ./book { Book }
+import ./conditions { Code }
 import ./delivery
 import ./desks { Firm }
 import ./findings
 import ./inputs
 import ./record { Record }
 import ./report
+import ./tape { Counts }
 
 // Only `send_once` sends a mail or changes the record. Opening the record takes its lock.
 claim never uses network except [delivery.send_once]
@@ -47,15 +49,24 @@ fn reading<T: Owned>(file: Path, read: fn() -> T fails inputs.Invalid | io.Error
   }
 }
 
-fn read_book(day: Date, closes: Path, prints: Path, accept_incomplete: Bool) -> Book {
+fn read_book(
+  day: Date,
+  closes: Path,
+  prints: Path,
+  excluded_codes: [Code],
+  accept_incomplete: Bool,
+) -> (Book, Counts?) {
   claim if succeeds {
     inputs.read_prints returned _
-      and any inputs.read_closes(_, _, _) returned listed { identical(result.closes, listed) }
+      and any inputs.read_closes(_, _, _) returned listed { identical(result.0.closes, listed) }
   }
 
   var book = Book.new(reading(closes, () => inputs.read_closes(closes, day, accept_incomplete)))
-  reading(prints, () => inputs.read_prints(prints, day, accept_incomplete, edit book))
-  book
+  counts = reading(
+    prints,
+    () => inputs.read_prints(prints, day, excluded_codes, accept_incomplete, edit book),
+  )
+  (book, counts)
 }
 
 fn open_record(folder: Path, day: Date) -> Record {
@@ -95,7 +106,9 @@ fn run(options: Options) -> Finished {
   claim before delivery.mail_desks(_, _, firm, day, found) {
     day == options.day
       and any Firm.parse(_) returned parsed { identical(firm, parsed) }
-      and any read_book(_, _, _, _) returned book { found == findings.find(book, firm.stale_after) }
+      and any read_book(_, _, _, codes, _) returned (book, _) {
+        codes == firm.excluded_conditions and found == findings.find(book, firm.stale_after)
+      }
   }
 
   // Both CSV files are checked for being incomplete, unless the analyst has waived that.
@@ -107,20 +120,26 @@ fn run(options: Options) -> Finished {
   // The report is of that same mailing.
   claim if succeeds {
     any delivery.mail_desks(_, _, firm, day, found) returned outcomes {
-      result.report == report.text(day, firm, found, outcomes)
-        and result.is_complete == every outcome in outcomes { outcome.is_complete() }
+      any read_book returned (_, counts) {
+        result.report == report.text(day, firm, counts, found, outcomes)
+      } and result.is_complete == every outcome in outcomes { outcome.is_complete() }
     }
   }
 
   firm = reading(options.desks.path(), () => Firm.parse(io.read(options.desks.path())))
-  book =
-    read_book(options.day, options.closes.path(), options.prints.path(), options.accept_incomplete)
+  (book, counts) = read_book(
+    options.day,
+    options.closes.path(),
+    options.prints.path(),
+    firm.excluded_conditions,
+    options.accept_incomplete,
+  )
   found = findings.find(book, firm.stale_after)
   relay = relay_of(options)
   record = open_record(options.record.path(), options.day)
   outcomes = delivery.mail_desks(relay, record, firm, options.day, found)
   Finished {
-    report: report.text(options.day, firm, found, outcomes),
+    report: report.text(options.day, firm, counts, found, outcomes),
     is_complete: outcomes.all(outcome => outcome.is_complete()),
   }
 }

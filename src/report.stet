@@ -5,8 +5,9 @@ import ./delivery { Outcome, Status }
 import ./desks { Firm }
 import ./findings { Finding }
 import ./routing { Received }
+import ./tape { Counts }
 
-pub fn text(day: Date, firm: Firm, found: [Finding], outcomes: [Outcome]) -> Text {
+pub fn text(day: Date, firm: Firm, counts: Counts?, found: [Finding], outcomes: [Outcome]) -> Text {
   // The report ends with the Unassigned section, which has each exception that no desk got.
   claim any exceptions_section(title, listed, _, _) returned section {
     title == "Unassigned" and result.ends_with(section) and every finding in found {
@@ -27,7 +28,7 @@ pub fn text(day: Date, firm: Firm, found: [Finding], outcomes: [Outcome]) -> Tex
   sections = routing.split_into_sections(firm, found, received)
   total = sections.assigned.size + sections.unassigned.size
   [
-    "Closing prices for {day}: {total.with_noun("exception", "exceptions")}\n",
+    "Closing prices for {day}: {total.with_noun("exception", "exceptions")}\n{counts_line(counts)}",
     desks_section(outcomes),
     exceptions_section(
       "Assigned",
@@ -46,6 +47,11 @@ pub fn text(day: Date, firm: Firm, found: [Finding], outcomes: [Outcome]) -> Tex
 
 spec fn has_reached(finding: Finding, outcomes: [Outcome]) -> Bool {
   any outcome in outcomes { outcome.received.exceptions.has(finding) }
+}
+
+fn counts_line(counts: Counts?) -> Text {
+  Counts { trades, cancelled, corrected, excluded } = counts else return ""
+  "Trades: {trades}, cancelled: {cancelled}, corrected: {corrected}, excluded: {excluded}\n"
 }
 
 fn desks_section(outcomes: [Outcome]) -> Text {

@@ -1,7 +1,13 @@
 import ./samples { address, desk, difference, finding }
 
 fn firm_of(take desks: List<Desk>) -> Firm {
-  Firm { sender: address("closes"), stale_after: 900, unassigned_tolerance: 5, desks }
+  Firm {
+    sender: address("closes"),
+    stale_after: 900,
+    unassigned_tolerance: 5,
+    excluded_conditions: [],
+    desks,
+  }
 }
 
 test "each desk judges a difference by its own tolerance" {
