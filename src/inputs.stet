@@ -8,7 +8,7 @@ import time { Date, Timestamp }
 import ./book { Book, Close, Official, Print, Sale }
 import ./conditions { Code }
 import ./prices { Price, TickSize }
-import ./tape { Counts }
+import ./tape { Amendment, Change, Counts, Tape }
 
 type Instrument = Text where not it.is_empty(), "can't be blank"
 
@@ -22,6 +22,10 @@ data CloseRow is Csv {
 
 data PrintRow is Csv { instrument: Instrument, time: PrintTime, price: Price }
 
+// Which of these are read depends on the header, the desks file and the row's action.
+data ActionCells is Csv { action: Text?, trade_id: Text? }
+data AmendmentCells is Csv { instrument: Instrument, time: Timestamp }
+data PriceCell is Csv { price: Price? }
 data ConditionCell is Csv { condition: Text }
 
 // A print's date also counts as it's written, so its text is kept beside its instant.
@@ -57,7 +61,7 @@ pub fn read_closes(file: Path, day: Date, accept_incomplete: Bool) -> Map<Text, 
     file,
     accept_incomplete,
     header => require_columns<CloseRow>(header),
-    cells => {
+    (_, cells) => {
       row = decode<CloseRow>(cells)
       if closes.has(row.instrument) {
         fail InvalidRow { reason: "{row.instrument} is listed twice" }
@@ -70,7 +74,8 @@ pub fn read_closes(file: Path, day: Date, accept_incomplete: Bool) -> Map<Text, 
   closes
 }
 
-// The prints aren't kept, so the file can be of any size. Returns the counts if a code is listed.
+// Returns the counts if a code is listed or there's an `action` column. Without that column the
+// prints aren't kept, so the file can be of any size.
 pub fn read_prints(
   file: Path,
   day: Date,
@@ -88,18 +93,28 @@ pub fn read_prints(
     any csv.LineReader.decode<PrintRow> returned row { row.time.written.starts_with("{day}") }
   }
 
-  var has_print_on_day = false, counts = Counts {}
-  each_row(
+  var has_print_on_day = false, counts = Counts {}, tape = Tape.new()
+  file_has_actions = each_row(
     file,
     accept_incomplete,
-    header => check_prints_header(header, excluded_codes),
-    cells => {
+    header => read_prints_header(header, excluded_codes),
+    (has_actions, cells) => {
+      tag = if has_actions { decode<ActionCells>(cells) } else { none }
+      if tag?.action is some(action) {
+        add_amendment(edit tape, cells, action, tag?.trade_id, excluded_codes)
+        return
+      }
+
       row = decode<PrintRow>(cells)
       has_print_on_day = has_print_on_day or is_written_on(row.time.written, day)
       sale = Sale { price: row.price, at: row.time.at }
       print = Print { sale, is_excluded: has_excluded_code(cells, excluded_codes) }
-      book.add_print(row.instrument, print)
-      counts.add(print)
+      if not has_actions {
+        book.add_print(row.instrument, print)
+        counts.add(print)
+      } else if not tape.add_trade(row.instrument, tag?.trade_id, print) {
+        fail InvalidRow { reason: "{row.instrument} has an earlier trade with the same trade_id" }
+      }
     },
   )
 
@@ -107,16 +122,54 @@ pub fn read_prints(
     fail incomplete("no print is dated on the trading day, {day}")
   }
 
+  if file_has_actions {
+    book = tape.to_book(book.closes)
+    return tape.counts()
+  }
+
   if excluded_codes.is_empty() { none } else { counts }
 }
 
-fn check_prints_header(header: [Text], excluded_codes: [Code]) {
+// Returns whether there's an `action` column.
+fn read_prints_header(header: [Text], excluded_codes: [Code]) -> Bool {
   require_columns<PrintRow>(header)
   if not excluded_codes.is_empty() and not has_column(header, "condition") {
     fail Invalid {
       message: "the header has no column named condition, which excluded_conditions needs",
     }
   }
+
+  has_actions = has_column(header, "action")
+  if has_actions and not has_column(header, "trade_id") {
+    fail Invalid {
+      message: "the header has no column named trade_id, which an action column needs",
+    }
+  }
+
+  has_actions
+}
+
+// A cancel's price and condition aren't read.
+fn add_amendment(
+  edit tape: Tape,
+  cells: csv.LineReader,
+  action: Str,
+  trade_id: Text?,
+  excluded_codes: [Code],
+) {
+  change: Change = match action {
+    "cancel" => :cancel
+    "correct" => {
+      price = decode<PriceCell>(cells).price
+        else fail InvalidRow { reason: "a correction needs a price" }
+      :correct(price, has_excluded_code(cells, excluded_codes))
+    }
+    else => fail InvalidRow { reason: "action: must be blank, cancel or correct" }
+  }
+
+  id = trade_id else fail InvalidRow { reason: "an amendment needs a trade_id" }
+  row = decode<AmendmentCells>(cells)
+  tape.add_amendment(row.instrument, id, Amendment { change, reported: row.time })
 }
 
 // With no code listed, the column isn't read, and needn't be there.
@@ -154,12 +207,13 @@ fn decode<T: Csv + Owned>(cells: csv.LineReader) -> T {
   cells.decode<T>(csv.RecordOptions { trim_cells: true })
 }
 
-fn each_row(
+// What `read_header` returns is passed to `handle` with each row, and is then returned.
+fn each_row<Layout: Plain>(
   file: Path,
   accept_incomplete: Bool,
-  check_header: fn([Text]) fails Invalid,
-  handle: fn(csv.LineReader) fails csv.RecordError | InvalidRow,
-) {
+  read_header: fn([Text]) -> Layout fails Invalid,
+  handle: fn(Layout, csv.LineReader) fails csv.RecordError | InvalidRow,
+) -> Layout {
   // The file is read to its end, and no row that can't be read is passed over.
   claim if succeeds {
     last next_line returned false
@@ -171,7 +225,7 @@ fn each_row(
   claim if succeeds and not accept_incomplete { csv.LineReader.add_line returned :row }
 
   var input = io.reader(file), lines = streams.LineReader.new(system.no_limit)
-  var rows = csv.named_line_reader(','), has_header = false, has_rows = false
+  var rows = csv.named_line_reader(','), layout: Layout? = none, has_rows = false
   while next_line(edit lines, edit input, accept_incomplete) {
     invariant if has_rows { csv.LineReader.add_line returned :row }
 
@@ -182,7 +236,7 @@ fn each_row(
     ) {
       :row => {
         has_rows = true
-        handle(rows) catch e {
+        handle(layout else panic("the header comes first"), rows) catch e {
           fail match e {
             csv.RecordError(cell) => Invalid {
               message: "line {cell.line}: {cell.column}: {cell.message}",
@@ -191,9 +245,8 @@ fn each_row(
           }
         }
       }
-      :need_input => if not has_header and not rows.names.is_empty() {
-        check_header(rows.names)
-        has_header = true
+      :need_input => if layout is none and not rows.names.is_empty() {
+        layout = read_header(rows.names)
       }
       :invalid(kind) => fail Invalid { message: "line {rows.error_line()}: {kind.message()}" }
     }
@@ -204,7 +257,7 @@ fn each_row(
   }
 
   if not has_rows and not accept_incomplete { fail incomplete("the file has no rows") }
-  if not has_header { fail Invalid { message: "the file is empty" } }
+  layout else fail Invalid { message: "the file is empty" }
 }
 
 // Returns false at the end of the file. A line that may be cut off is refused before it's read as a
