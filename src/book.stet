@@ -14,11 +14,13 @@ pub data Sale { price: Price, at: Timestamp }
 pub data Print { sale: Sale, is_excluded: Bool }
 
 // Each of these is by instrument. `printed_ineligible` has those with a print that can't be a last
-// sale, because it's excluded, or is at or after their auction.
+// sale, because it's excluded, or is at or after their auction. `unmatched` has those with an
+// amendment of a trade that isn't in the file.
 pub type Book {
   pub readonly closes: Map<Text, Close>,
   pub readonly last_sales: Map<Text, Sale> = Map(),
   pub readonly printed_ineligible: Set<Text> = Set(),
+  pub readonly unmatched: Set<Text> = Set(),
 }
   // No print ever replaces or changes a close.
   claim every method { identical(@closes, old @closes) }
@@ -30,7 +32,7 @@ pub type Book {
 
 pub fn Book.new(take closes: Map<Text, Close>) -> Book {
   claim identical(result.closes, old closes) and result.last_sales.is_empty()
-  claim result.printed_ineligible.is_empty()
+  claim result.printed_ineligible.is_empty() and result.unmatched.is_empty()
 
   Book { closes }
 }
@@ -61,6 +63,9 @@ pub fn Book.add_print(edit self, instrument: Str, print: Print) {
   edit last = @last_sales.get_or_insert(instrument, print.sale)
   if print.sale.at >= last.at { last = print.sale }
 }
+
+// An amendment isn't a print, so this doesn't show that its instrument traded.
+pub fn Book.add_unmatched_amendment(edit self, instrument: Str) { @unmatched.add(instrument) }
 
 fn Book.is_at_or_after_auction(self, instrument: Str, at: Timestamp) -> Bool {
   @closes.get(instrument)?.auction is some(auction) and at >= auction

@@ -4,13 +4,14 @@ import time { Timestamp }
 import ./book { Book, Official, Sale }
 import ./prices { Tolerance }
 
-pub table Kind   | title: Str {
-  far_from_close | "Last sale far from the close"
-  missing_close  | "Missing close"
-  stale_print    | "Stale last sale"
-  no_last_sale   | "No eligible print before the auction"
-  only_in_closes | "Only in the closes file"
-  only_in_prints | "Only in the prints file"
+pub table Kind        | title: Str {
+  far_from_close      | "Last sale far from the close"
+  missing_close       | "Missing close"
+  stale_print         | "Stale last sale"
+  no_last_sale        | "No eligible print before the auction"
+  only_in_closes      | "Only in the closes file"
+  only_in_prints      | "Only in the prints file"
+  unmatched_amendment | "Amendment of an unknown trade"
 }
 
 pub data Finding {
@@ -80,7 +81,7 @@ pub fn find(book: Book, stale_after: StaleAfter) -> List<Finding> {
 fn instruments_in(book: Book) -> List<Text> {
   claim every instrument: Text { result.has(instrument) == is_in_a_file(book, instrument) }
 
-  in_prints = book.last_sales.keys() + book.printed_ineligible.keys()
+  in_prints = book.last_sales.keys() + book.printed_ineligible.keys() + book.unmatched.keys()
   unlisted = in_prints.filter(instrument => not book.closes.has(instrument))
   var instruments = (book.closes.keys() + unlisted).sorted()
   instruments.dedup()
@@ -91,6 +92,7 @@ spec fn is_in_a_file(book: Book, instrument: Str) -> Bool {
   book.closes.has(instrument)
     or book.last_sales.has(instrument)
     or book.printed_ineligible.has(instrument)
+    or book.unmatched.has(instrument)
 }
 
 spec fn carries_prices(finding: Finding, book: Book) -> Bool {
@@ -115,6 +117,7 @@ spec fn is_due(kind: Kind, book: Book, instrument: Str, stale_after: StaleAfter)
     :no_last_sale => is_listed and has_prints and not has_last_sale
     :only_in_closes => is_listed and not has_prints
     :only_in_prints => has_prints and not is_listed
+    :unmatched_amendment => book.unmatched.has(instrument)
   }
 }
 
@@ -148,18 +151,20 @@ fn findings_for(book: Book, instrument: Str, stale_after: StaleAfter) -> List<Fi
 fn applies(kind: Kind, book: Book, instrument: Str, stale_after: StaleAfter) -> Bool {
   claim if is_in_a_file(book, instrument) { result == is_due(kind, book, instrument, stale_after) }
 
-  close = book.closes.get(instrument) else return kind is :only_in_prints
+  close = book.closes.get(instrument)
   last_sale = book.last_sales.get(instrument)
+  has_prints = last_sale is not none or book.printed_ineligible.has(instrument)
   match kind {
     :far_from_close =>
-      close.official is some(official) and last_sale is some(sale) and sale.price != official.price
-    :missing_close => close.official is none
-    :stale_print => close.auction is some(auction)
+      close?.official is some(official) and last_sale is some(sale) and sale.price != official.price
+    :missing_close => close is some(listed) and listed.official is none
+    :stale_print => close?.auction is some(auction)
       and last_sale is some(sale)
       and is_stale(sale.at, auction, stale_after)
-    :no_last_sale => last_sale is none and book.printed_ineligible.has(instrument)
-    :only_in_closes => last_sale is none and not book.printed_ineligible.has(instrument)
-    :only_in_prints => false
+    :no_last_sale => close is not none and has_prints and last_sale is none
+    :only_in_closes => close is not none and not has_prints
+    :only_in_prints => close is none and has_prints
+    :unmatched_amendment => book.unmatched.has(instrument)
   }
 }
 

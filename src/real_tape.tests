@@ -331,3 +331,55 @@ test "an action column is counted even if there are no rows" {
       == "Trades: 0, cancelled: 0, corrected: 0, excluded: 0"
   })
 }
+
+test "an instrument with amendments of unknown trades gets one exception for them" {
+  with_tool(() => {
+    write_closes("ACME BOLT CORE")
+    desks = """
+      \{"name": "equities", "address": "equities@firm.example", "tolerance_ticks": 2,
+        "rule": "instrument in ('ACME', 'BOLT')"},
+      \{"name": "control", "address": "control@firm.example", "tolerance_ticks": 5,
+        "rule": "kind = 'unmatched_amendment' and instrument != 'ZED'"}
+      """
+    write_desks(desks: desks)
+    prints = """
+      instrument,time,price,trade_id,action
+      ACME,2027-01-07T15:59:00-05:00,100.03,A1,
+      ACME,2027-01-07T15:59:30-05:00,,a1,cancel
+      ACME,2027-01-07T15:59:40-05:00,100.00,A2,correct
+      BOLT,2027-01-07T15:59:00-05:00,100.00,A1,correct
+      CORE,2027-01-07T15:59:00-05:00,100.00,7,
+      CORE,2027-01-07T15:59:10-05:00,,07,cancel
+      ZED,2027-01-07T15:00:00-05:00,,9,cancel
+
+      """
+    expect reconcile(prints) == CommandResult {
+      stdout: """
+        Closing prices for 2027-01-07: 6 exceptions
+        Trades: 2, cancelled: 0, corrected: 0, excluded: 0
+
+        desk      exceptions  missed  mail
+        equities           4       0  would be sent, but this is a dry run
+        control            3       0  would be sent, but this is a dry run
+
+        Assigned: 5
+        instrument  kind                  close  last_sale  ticks  last_sale_time        desks
+        ACME        far_from_close       100.00     100.03      3  2027-01-07T20:59:00Z  equities
+        ACME        unmatched_amendment  100.00     100.03      3  2027-01-07T20:59:00Z  equities, control
+        BOLT        only_in_closes       100.00                                          equities
+        BOLT        unmatched_amendment  100.00                                          equities, control
+        CORE        unmatched_amendment  100.00     100.00      0  2027-01-07T20:59:00Z  control
+
+        Unassigned: 1
+        instrument  kind                 close  last_sale  ticks  last_sale_time  why
+        ZED         unmatched_amendment                                           no rule picks it
+
+        """,
+    }
+
+    // The mail names the new kind, and a rerun finds its rows in the record.
+    expect reconcile(prints, "").exit_code == 0 and reconcile(prints, "").exit_code == 0
+    expect mails() is [_, control] and control.contains("Amendment of an unknown trade")
+    expect mails()[1].contains("\nCORE,unmatched_amendment,100.00,100.00,0,")
+  })
+}

@@ -66,6 +66,10 @@ pub fn Tape.to_book(self, take closes: Map<Text, Close>) -> Book {
     }
   }
 
+  for key, _ in @amendments {
+    if not @trades.has(key) { book.add_unmatched_amendment(key.instrument) }
+  }
+
   book
 }
 
