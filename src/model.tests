@@ -13,7 +13,16 @@ type Minute = Int where 0 <= it <= 6
 type Ticks = Int where 0 <= it <= 3
 
 type Listing = closed_at(Cents, tick: TickCents, auction: Minute) | blank(auction: Minute?) | absent
-data Print { name: Name, minute: Minute, cents: Cents, stamp: Stamp }
+
+data Print {
+  name: Name,
+  minute: Minute,
+  cents: Cents,
+  stamp: Stamp,
+  condition: Condition,
+  role: Role,
+}
+
 type Mailbox = x | y | z
 data Desk { mailbox: Mailbox, has_capital: Bool, wish: Wish, tolerance: Ticks }
 
@@ -24,6 +33,18 @@ table Stamp          | is_yesterday: Bool | start: Str        | end: Str {
   tokyo              | false              | "2027-01-08T00:0" | ":00+09:00"
   yesterday          | true               | "2027-01-06T15:0" | ":00Z"
   yesterday_in_tokyo | true               | "2027-01-07T00:0" | ":00+09:00"
+}
+
+// A trade's ID is the number of its instrument's trades above it, so no ID is used twice.
+type Id = Int where 0 <= it <= 2
+type Role = trade | trade_with_no_id | cancel(Id) | correct(Id)
+
+// The firm lists I and Z, if it lists any code.
+table Condition | text: Str | is_listed: Bool {
+  blank         | ""        | false
+  look_alike    | "i IZ"    | false
+  odd_lot       | "@ I"     | true
+  late_report   | "Z"       | true
 }
 
 // What's left of a file's last line break.
@@ -44,6 +65,62 @@ data Evening {
   stale_minutes: Minute,
   closes_ending: Ending,
   prints_ending: Ending,
+  lists_codes: Bool,
+  has_actions: Bool,
+}
+
+// In a file with no `action` column, every row is a trade.
+fn Evening.is_trade(self, print: Print) -> Bool {
+  not @has_actions or print.role is :trade | :trade_with_no_id
+}
+
+fn Evening.id_at(self, row: Int) -> Int? {
+  print = @prints[row]
+  match print.role {
+    :trade => @prints[..row].count(above => above.name == print.name and @is_trade(above))
+    :trade_with_no_id => none
+    :cancel(id) | :correct(id) => Int(id)
+  }
+}
+
+// `print` has the price and the condition that the trade ends up with.
+data Trade { print: Print, id: Int?, is_cancelled: Bool, is_corrected: Bool, is_excluded: Bool }
+
+fn trades_of(evening: Evening) -> List<Trade> {
+  var trades = List<Trade>()
+  for row, printed in evening.prints {
+    if not evening.is_trade(printed) { continue }
+    id = evening.id_at(row)
+    amendments = amendments_of(evening, printed.name).filter(other => other.amends(id))
+    is_cancelled = amendments.any(other => other.role is :cancel(_))
+    latest = amendments.sorted_by(other => other.instant()).last() else printed
+    trades.push(Trade {
+      print: Print { ..printed, cents: latest.cents, condition: latest.condition },
+      id,
+      is_cancelled,
+      is_corrected: not is_cancelled and not amendments.is_empty(),
+      is_excluded: not is_cancelled and evening.lists_codes and latest.condition.is_listed,
+    })
+  }
+
+  trades
+}
+
+fn amendments_of(evening: Evening, name: Name) -> List<Print> {
+  evening.prints.filter(print => print.name == name and not evening.is_trade(print))
+}
+
+fn Print.amends(self, id: Int?) -> Bool {
+  @role is :cancel(named) | :correct(named) and id == Int(named)
+}
+
+fn counts_lines(evening: Evening) -> List<Text> {
+  if not evening.lists_codes and not evening.has_actions { return [] }
+  trades = trades_of(evening)
+  cancelled = trades.count(trade => trade.is_cancelled)
+  corrected = trades.count(trade => trade.is_corrected)
+  excluded = trades.count(trade => trade.is_excluded)
+  ["Trades: {trades.size}, cancelled: {cancelled}, corrected: {corrected}, excluded: {excluded}"]
 }
 
 table Wish    | rule: Str {
@@ -89,7 +166,8 @@ fn incomplete_files(evening: Evening) -> List<Text> {
   }
 
   if evening.prints_ending is :cut_off
-      or not evening.prints.any(print => print.stamp is :utc | :new_york | :yesterday_in_tokyo) {
+      or not trades_of(evening)
+        .any(trade => trade.print.stamp is :utc | :new_york | :yesterday_in_tokyo) {
     files.push("p")
   }
 
@@ -107,8 +185,13 @@ fn auction_of(listing: Listing) -> Minute? {
 fn flags_of(evening: Evening, name: Name) -> List<Flag> {
   listing = evening.listings[Int(name)]
   auction = auction_of(listing)
-  prints = evening.prints.filter(print => print.name == name).sorted_by(print => print.instant())
-  last_sale = prints.last_where(print => print.instant() < (auction else 60))
+  trades = trades_of(evening).filter(trade => trade.print.name == name)
+  prints = trades.filter(trade => not trade.is_cancelled)
+  eligible = prints
+    .filter(trade => not trade.is_excluded)
+    .map(trade => trade.print)
+    .sorted_by(print => print.instant())
+  last_sale = eligible.last_where(print => print.instant() < (auction else 60))
   var cells = List<Text>(), gap = 0, tick = 1
   if listing is :closed_at(cents, _, _) { cells.push(price(cents)) }
   if last_sale is some(sale) {
@@ -137,6 +220,10 @@ fn flags_of(evening: Evening, name: Name) -> List<Flag> {
 
     if prints.size > 0 and last_sale is none { kinds.push("no_last_sale") }
     if prints.size == 0 { kinds.push("only_in_closes") }
+  }
+
+  if amendments_of(evening, name).any(other => not trades.any(trade => other.amends(trade.id))) {
+    kinds.push("unmatched_amendment")
   }
 
   kinds.map(kind => Flag {
@@ -214,6 +301,7 @@ fn earlier_mail(mailed: [Mailed?], evening: Evening, slot: Int, desk: Desk) -> M
 // table.
 data Seen {
   mails: List<(Text, List<Text>)> = [],
+  counts: List<Text> = [],
   desks: List<Text> = [],
   assigned: List<Text> = [],
   unassigned: List<Text> = [],
@@ -222,7 +310,7 @@ data Seen {
 
 fn predict(evening: Evening, conditions: Conditions, edit mailed: [Mailed?; 3]) -> Seen {
   before = copy mailed
-  var seen = Seen {}, received = List<(Text, List<Text>)>()
+  var seen = Seen { counts: counts_lines(evening) }, received = List<(Text, List<Text>)>()
   for slot, occupant in evening.desks {
     desk = occupant else continue
     owed = owed_rows(evening, desk)
@@ -302,13 +390,31 @@ fn closes_file(evening: Evening) -> Text {
   text + evening.closes_ending.text
 }
 
-fn prints_file(evening: Evening) -> Text {
-  rows = evening.prints.map(print => {
-    "\n{print.name.name},{print.stamp.start}{print.minute}{print.stamp.end},{price(print.cents)}"
-  })
+// `order` has the numbers of the rows, in the order that they're written.
+fn prints_file(evening: Evening, order: [Int]) -> Text {
+  var text = "instrument,time,price"
+  if evening.lists_codes { text.add(",condition") }
+  if evening.has_actions { text.add(",trade_id,action") }
+  for row in order {
+    print = evening.prints[row]
+    time = "{print.stamp.start}{print.minute}{print.stamp.end}"
+    text.add("\n{print.name.name},{time},{price(print.cents)}")
+    if evening.lists_codes { text.add(",{print.condition.text}") }
+    if evening.has_actions {
+      action = match print.role {
+        :trade | :trade_with_no_id => ""
+        :cancel(_) => "cancel"
+        :correct(_) => "correct"
+      }
 
-  "instrument,time,price{rows.join("")}{evening.prints_ending.text}"
+      text.add(",{evening.id_at(row).map(id => "T{id}") else ""},{action}")
+    }
+  }
+
+  text + evening.prints_ending.text
 }
+
+fn Evening.rows(self) -> List<Int> { List.filled_by(@prints.size, row => row) }
 
 fn desks_file(evening: Evening) -> Text {
   var entries = List<Text>()
@@ -320,8 +426,9 @@ fn desks_file(evening: Evening) -> Text {
       """)
   }
 
+  codes = if evening.lists_codes { `"excluded_conditions": ["I", "Z"],` } else { "" }
   """
-    \{"sender": "closes@firm.example", "stale_after_seconds": {evening.stale_minutes * 60},
+    \{{codes} "sender": "closes@firm.example", "stale_after_seconds": {evening.stale_minutes * 60},
       "unassigned_tolerance_ticks": {evening.fallback}, "desks": [{entries.join(",")}]}
     """
 }
@@ -357,7 +464,7 @@ fn expect_refused(command: Str, files: [Text]) {
 // An evening that's incomplete has to be refused, and is then run again with --accept-incomplete.
 fn observe(evening: Evening, conditions: Conditions) -> Seen {
   write_file("c", closes_file(evening))
-  write_file("p", prints_file(evening))
+  write_file("p", prints_file(evening, evening.rows()))
   write_file("d", desks_file(evening))
   relay = mail_relay_address("relay")
   var command = "--day 2027-01-07 --closes c --prints p --desks d --record r --relay {relay}"
@@ -374,10 +481,11 @@ fn observe(evening: Evening, conditions: Conditions) -> Seen {
   run = run_command(command)
   set_disk_fault(:ok)
 
-  [_, desks, assigned, unassigned] =
+  [title, desks, assigned, unassigned] =
     run.stdout.split_text("\n\n").list() else panic("no report: {run}")
   Seen {
     mails: since.outgoing_calls("MAIL").map(mail => (recipient(mail), attached_rows(mail.body))),
+    counts: title.lines()[1..].map(line => "{line}"),
     desks: desks.lines()[1..].map(line => line.words().list()[..4].join(" ").trim_chars(",")),
     assigned: report_rows(assigned),
     unassigned: report_rows(unassigned),
@@ -445,4 +553,22 @@ test "so do reruns, whatever has failed or been changed" (
   reruns: Runs,
 ) {
   compare_runs(evening, [Run { ..plain_run, conditions: first }] + reruns + [plain_run])
+}
+
+// Rows with the same minute stay in order, and the minutes are put in order of rank.
+test "apart from ties in time, the order of the rows never changes the report" (
+  evening: Evening,
+  ranks: [u8; 7],
+) {
+  files: [(Str, [u8])] = [("c", closes_file(evening)), ("d", desks_file(evening)), ("r/README", "")]
+  command =
+    "--day 2027-01-07 --closes c --prints p --desks d --record r --dry-run --accept-incomplete"
+  scenarios.run(main.main, autostart: false, files: files, () => {
+    write_file("p", prints_file(evening, evening.rows()))
+    first = run_command(command)
+    shuffled = evening.rows()
+      .sorted_by(row => (ranks[evening.prints[row].minute], evening.prints[row].minute))
+    write_file("p", prints_file(evening, shuffled))
+    expect first.exit_code == 0 and run_command(command) == first
+  })
 }
