@@ -2,7 +2,6 @@
 // So does a sign that the file is incomplete, unless the analyst accepts that.
 import csv { Csv }
 import io
-import streams
 import system
 import time { Date, Timestamp }
 import ./book { Book, Close, Official, Print, Sale }
@@ -118,6 +117,10 @@ pub fn read_prints(
     },
   )
 
+  prove if has_print_on_day {
+    any csv.LineReader.decode<PrintRow> returned row { row.time.written.starts_with("{day}") }
+  }
+
   if not has_print_on_day and not accept_incomplete {
     fail incomplete("no print is dated on the trading day, {day}")
   }
@@ -214,26 +217,40 @@ fn each_row<Layout: Plain>(
   read_header: fn([Text]) -> Layout fails Invalid,
   handle: fn(Layout, csv.LineReader) fails csv.RecordError | InvalidRow,
 ) -> Layout {
-  // The file is read to its end, and no row that can't be read is passed over.
+  // The file is read to its very end: the lines, put together, are all that it holds.
+  claim never uses files except [files.read]
+  claim every contents: List<u8> {
+    if succeeds and io.holds(file.display(), contents) { has_added(contents) }
+  }
+
+  // No row that can't be read is passed over.
   claim if succeeds {
-    last next_line returned false
-      and csv.LineReader.add_line never returned :invalid(_)
+    csv.LineReader.add_line never returned :invalid(_)
       and last csv.LineReader.is_mid_row returned false
   }
 
-  claim before next_line(_, _, accepts) { accepts == accept_incomplete }
+  claim before add_line(_, _, _, _, accepts) { accepts == accept_incomplete }
   claim if succeeds and not accept_incomplete { csv.LineReader.add_line returned :row }
 
-  var input = io.reader(file), lines = streams.LineReader.new(system.no_limit)
+  var input = io.reader(file), number = 0, added: ProofOnly<List<u8>> = proof_only([])
   var rows = csv.named_line_reader(','), layout: Layout? = none, has_rows = false
-  while next_line(edit lines, edit input, accept_incomplete) {
+  loop {
     invariant if has_rows { csv.LineReader.add_line returned :row }
+    invariant csv.LineReader.add_line never returned :invalid(_)
+    invariant layout is none or has_added(added)
+    invariant input.name == file.display() and input.end == system.no_limit
+    invariant every contents: List<u8> {
+      if io.holds(file.display(), contents) {
+        is_reading(input, contents) and added == contents[..input.position()]
+      }
+    }
 
-    // `rows` drops one byte-order mark, but a file that's been saved again may begin with two.
-    line = lines.line()
-    match rows.add_line(
-      if lines.number == 1 { line.strip_prefix("\u{feff}") else line } else { line }
-    ) {
+    size = buffer_line(edit input)
+    if size == 0 { break }
+    number += 1
+    step = add_line(edit rows, edit added, input.buffered()[..size], number, accept_incomplete)
+    input.skip(size)
+    match step {
       :row => {
         has_rows = true
         handle(layout else panic("the header comes first"), rows) catch e {
@@ -260,27 +277,72 @@ fn each_row<Layout: Plain>(
   layout else fail Invalid { message: "the file is empty" }
 }
 
-// Returns false at the end of the file. A line that may be cut off is refused before it's read as a
-// row, since the cut is the real mistake.
-fn next_line(
-  edit lines: streams.LineReader,
-  edit input: io.Reader,
+// Whether the lines that `add_line` has been given, put together, make up `contents`.
+spec fn has_added(contents: [u8]) -> Bool {
+  any add_line(_, added) returned _ { added == contents }
+}
+
+// Whether what's buffered is the part of `contents` that comes next.
+spec fn is_reading(input: io.Reader, contents: [u8]) -> Bool {
+  input.position() <= contents.size and input.buffered().is_prefix_of(contents[input.position()..])
+}
+
+// Reads until a whole line is buffered, and returns its size with its ending. That's 0 at the end
+// of the file. The library's line readers would do, but a proof can't see what they've read.
+fn buffer_line(edit input: io.Reader) -> Size {
+  claim input.name == old input.name and input.end == old input.end
+  claim input.position() == (old input).position()
+  claim if succeeds { result <= input.buffered().size }
+  claim every contents: List<u8> {
+    if succeeds
+        and io.holds(input.name, contents)
+        and input.end == system.no_limit
+        and is_reading(old input, contents) {
+      is_reading(input, contents) and (result == 0) == (input.position() == contents.size)
+    }
+  }
+
+  var searched = 0
+  loop {
+    if input.buffered()[searched..].find('\n') is some(at) { return searched + at + 1 }
+    searched = input.buffered().size
+    if input.fill(searched + 1) == searched { return searched }
+  }
+}
+
+// A line that may be cut off is refused before it's read as a row, since the cut is the real
+// mistake.
+fn add_line(
+  edit rows: csv.LineReader,
+  edit added: ProofOnly<List<u8>>,
+  line: [u8],
+  number: Int,
   accept_incomplete: Bool,
-) -> Bool {
-  claim if succeeds { io.Reader.next never failed }
-  claim if succeeds and result and not accept_incomplete {
-    lines.line_with_ending().ends_with("\n")
+) -> csv.LineResult {
+  claim if succeeds and not accept_incomplete { line.ends_with("\n") }
+  claim added == old added + line
+  claim every csv.LineReader.add_line returned step { succeeds and step == result }
+
+  // The CSV reader gets the whole line, apart from its ending and a byte-order mark.
+  claim if succeeds {
+    any csv.LineReader.add_line(_, text) returned step {
+      step == result and (is_line_of(text, line) or is_line_of("\u{feff}".bytes + text, line))
+    }
   }
 
-  has_line = lines.next(() => input.next()) catch streams.LineTooLong(_) {
-    panic("no limit was set")
+  added = proof_only(added + line)
+  without_ending = line.strip_suffix("\r\n") else line.strip_suffix("\n")
+  if without_ending is none and not accept_incomplete {
+    fail incomplete("line {number} doesn't end with a line break, so the file may be cut off")
   }
 
-  if has_line and not lines.line_with_ending().ends_with("\n") and not accept_incomplete {
-    fail incomplete("line {lines.number} doesn't end with a line break, so the file may be cut off")
-  }
+  // `rows` drops one byte-order mark, but a file that's been saved again may begin with two.
+  text = without_ending else line
+  rows.add_line(if number == 1 { text.strip_prefix("\u{feff}") else text } else { text })
+}
 
-  has_line
+spec fn is_line_of(text: [u8], line: [u8]) -> Bool {
+  line == text or line == text + "\n" or line == text + "\r\n"
 }
 
 fn require_columns<T: Csv>(header: [Text]) {
