@@ -82,10 +82,10 @@ fn instruments_in(book: Book) -> List<Text> {
   claim every instrument: Text { result.has(instrument) == is_in_a_file(book, instrument) }
 
   in_prints = book.last_sales.keys() + book.printed_ineligible.keys() + book.unmatched.keys()
-  unlisted = in_prints.filter(instrument => not book.closes.has(instrument))
-  var instruments = (book.closes.keys() + unlisted).sorted()
-  instruments.dedup()
-  instruments
+  prove every instrument in in_prints { is_in_a_file(book, instrument) }
+  unlisted = Set.of(in_prints.filter(instrument => not book.closes.has(instrument)))
+  prove every instrument in unlisted { in_prints.has(instrument) }
+  (book.closes.keys() + unlisted.keys()).sorted()
 }
 
 spec fn is_in_a_file(book: Book, instrument: Str) -> Bool {

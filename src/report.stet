@@ -28,7 +28,7 @@ pub fn text(day: Date, firm: Firm, counts: Counts?, found: [Finding], outcomes: 
   sections = routing.split_into_sections(firm, found, received)
   total = sections.assigned.size + sections.unassigned.size
   [
-    "Closing prices for {day}: {total.with_noun("exception", "exceptions")}\n{counts_line(counts)}",
+    heading(day, total, counts),
     desks_section(outcomes),
     exceptions_section(
       "Assigned",
@@ -49,9 +49,10 @@ spec fn has_reached(finding: Finding, outcomes: [Outcome]) -> Bool {
   any outcome in outcomes { outcome.received.exceptions.has(finding) }
 }
 
-fn counts_line(counts: Counts?) -> Text {
-  Counts { trades, cancelled, corrected, excluded } = counts else return ""
-  "Trades: {trades}, cancelled: {cancelled}, corrected: {corrected}, excluded: {excluded}\n"
+fn heading(day: Date, exceptions: Int, counts: Counts?) -> Text {
+  title = "Closing prices for {day}: {exceptions.with_noun("exception", "exceptions")}\n"
+  Counts { trades, cancelled, corrected, excluded } = counts else return title
+  "{title}Trades: {trades}, cancelled: {cancelled}, corrected: {corrected}, excluded: {excluded}\n"
 }
 
 fn desks_section(outcomes: [Outcome]) -> Text {
