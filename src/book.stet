@@ -55,6 +55,8 @@ pub fn Book.add_print(edit self, instrument: Str, print: Print) {
       == ((old @printed_ineligible).has(other) or (is_ineligible and other == instrument))
   }
 
+  claim @unmatched == old @unmatched
+
   if print.is_excluded or @is_at_or_after_auction(instrument, print.sale.at) {
     @printed_ineligible.add(instrument)
     return
@@ -65,7 +67,14 @@ pub fn Book.add_print(edit self, instrument: Str, print: Print) {
 }
 
 // An amendment isn't a print, so this doesn't show that its instrument traded.
-pub fn Book.add_unmatched_amendment(edit self, instrument: Str) { @unmatched.add(instrument) }
+pub fn Book.add_unmatched_amendment(edit self, instrument: Str) {
+  claim identical(self, Book { ..old self, unmatched: @unmatched })
+  claim every other: Text {
+    @unmatched.has(other) == ((old @unmatched).has(other) or other == instrument)
+  }
+
+  @unmatched.add(instrument)
+}
 
 fn Book.is_at_or_after_auction(self, instrument: Str, at: Timestamp) -> Bool {
   @closes.get(instrument)?.auction is some(auction) and at >= auction

@@ -21,14 +21,75 @@ pub fn Counts.add(edit self, print: Print) {
   if print.is_excluded { @excluded += 1 }
 }
 
-// `trades` are as they were printed, in the order of their rows. Of each trade's amendments,
-// `amendments` has the one that counts.
-pub type Tape { trades: Map<TradeKey, Print> = Map(), amendments: Map<TradeKey, Amendment> = Map() }
+data AmendmentRow { key: TradeKey, amendment: Amendment }
 
-pub fn Tape.new() -> Tape { Tape {} }
+// `trades` are as they were printed, in the order of their rows. `history` has every amendment, in
+// the same order, and `amendments` has the one that counts for each trade.
+pub type Tape {
+  trades: Map<TradeKey, Print> = Map(),
+  amendments: Map<TradeKey, Amendment> = Map(),
+  history: ProofOnly<List<AmendmentRow>> = proof_only([]),
+}
+  claim every row in @history { @amendments.has(row.key) }
+  claim every key, amendment in @amendments {
+    any at, row in @history {
+      row.key == key and row.amendment == amendment and wins(@history, at)
+    }
+  }
+
+  // No amendment is of a trade with a blank ID, and no two of those trades are taken for one.
+  claim every row in @history { row.key.id is :given(_) }
+  claim every key, _ in @trades {
+    if key.id is :blank(position) { position < @trades.size }
+  }
+
+// Any cancel wins. A correction wins if its trade has no cancel, and no later correction.
+spec fn wins(history: [AmendmentRow], at: Int) -> Bool {
+  row = history.get(at) else return false
+  row.amendment.change is :cancel or every other_at, other in history {
+    if other.key == row.key {
+      other.amendment.change is not :cancel
+        and other.amendment.reported <= row.amendment.reported
+        and (other.amendment.reported < row.amendment.reported or other_at <= at)
+    }
+  }
+}
+
+spec fn Tape.is_cancelled(self, key: TradeKey) -> Bool {
+  any row in @history { row.key == key and row.amendment.change is :cancel }
+}
+
+// Whether this trade ends up with this price, and is neither cancelled nor excluded.
+spec fn Tape.stands_at(self, key: TradeKey, print: Print, price: Price) -> Bool {
+  if every row in @history { row.key != key } {
+    print.sale.price == price and not print.is_excluded
+  } else {
+    not @is_cancelled(key) and any at, row in @history {
+      row.key == key and wins(@history, at) and row.amendment.change == :correct(price, false)
+    }
+  }
+}
+
+pub fn Tape.new() -> Tape {
+  claim result.trades.is_empty() and result.history.is_empty()
+
+  Tape {}
+}
 
 // Returns false, and adds nothing, if the instrument already has a trade with this ID.
 pub fn Tape.add_trade(edit self, instrument: Str, id: Text?, print: Print) -> Bool {
+  spec added = TradeKey {
+    instrument,
+    id: if id is some(text) { :given(text) } else { :blank((old @trades).size) },
+  }
+
+  claim result == (id is none or not (old @trades).has(added))
+  claim every other: TradeKey {
+    @trades.get(other) == if result and other == added { print } else { (old @trades).get(other) }
+  }
+
+  claim @history == old @history
+
   key = TradeKey {
     instrument,
     id: if id is some(text) { :given(text) } else { :blank(@trades.size) },
@@ -40,7 +101,13 @@ pub fn Tape.add_trade(edit self, instrument: Str, id: Text?, print: Print) -> Bo
 }
 
 pub fn Tape.add_amendment(edit self, instrument: Str, id: Str, amendment: Amendment) {
-  edit standing = @amendments.get_or_insert(TradeKey { instrument, id: :given(id) }, amendment)
+  claim @history
+    == old @history + [AmendmentRow { key: TradeKey { instrument, id: :given(id) }, amendment }]
+  claim identical(@trades, old @trades)
+
+  key = TradeKey { instrument, id: :given(id) }
+  @history = proof_only(@history + [AmendmentRow { key, amendment }])
+  edit standing = @amendments.get_or_insert(key, amendment)
   if amendment.overrides(standing) { standing = amendment }
 }
 
@@ -49,9 +116,16 @@ fn Amendment.overrides(self, earlier_row: Amendment) -> Bool {
   earlier_row.change is not :cancel and (@change is :cancel or @reported >= earlier_row.reported)
 }
 
-// Returns the trade as it stands, or none if it's cancelled. A correction leaves its time alone.
-fn amended(print: Print, amendment: Amendment?) -> Print? {
-  match amendment?.change {
+// Returns the trade as it stands, or none if it's cancelled.
+fn Tape.amended(self, key: TradeKey, print: Print) -> Print? {
+  claim (result is none) == @is_cancelled(key)
+  claim if result is some(standing) { standing.sale.at == print.sale.at }
+  claim every price: Price {
+    @stands_at(key, print, price)
+      == (result is some(standing) and not standing.is_excluded and standing.sale.price == price)
+  }
+
+  match @amendments.get(key)?.change {
     none => print
     some(:cancel) => none
     some(:correct(price, is_excluded)) => Print { sale: Sale { ..print.sale, price }, is_excluded }
@@ -59,11 +133,43 @@ fn amended(print: Print, amendment: Amendment?) -> Print? {
 }
 
 pub fn Tape.to_book(self, take closes: Map<Text, Close>) -> Book {
+  // No amendment changes a close.
+  claim identical(result.closes, old closes)
+
+  // A last sale is a trade that stands, at its own time, and at no price that was corrected away.
+  // Book's own claim then says that the trade was printed before the auction.
+  claim every instrument, sale in result.last_sales {
+    any key, print in @trades {
+      key.instrument == instrument
+        and print.sale.at == sale.at
+        and @stands_at(key, print, sale.price)
+    }
+  }
+
+  // No trade that stands, from before the auction, is later than the last sale.
+  claim every key, print in @trades {
+    every price: Price {
+      if @stands_at(key, print, price) and not is_late(result, key.instrument, print) {
+        result.last_sales.get(key.instrument) is some(sale) and sale.at >= print.sale.at
+      }
+    }
+  }
+
+  // An instrument has traded exactly if it has a trade that wasn't cancelled.
+  claim every instrument: Text {
+    (result.last_sales.has(instrument) or result.printed_ineligible.has(instrument))
+      == any key, _ in @trades { key.instrument == instrument and not @is_cancelled(key) }
+  }
+
+  claim every instrument: Text {
+    result.unmatched.has(instrument) == any row in @history {
+      row.key.instrument == instrument and not @trades.has(row.key)
+    }
+  }
+
   var book = Book.new(closes)
   for key, print in @trades {
-    if amended(print, @amendments.get(key)) is some(standing) {
-      book.add_print(key.instrument, standing)
-    }
+    if @amended(key, print) is some(standing) { book.add_print(key.instrument, standing) }
   }
 
   for key, _ in @amendments {
@@ -73,12 +179,15 @@ pub fn Tape.to_book(self, take closes: Map<Text, Close>) -> Book {
   book
 }
 
+spec fn is_late(book: Book, instrument: Str, print: Print) -> Bool {
+  book.closes.get(instrument)?.auction is some(auction) and print.sale.at >= auction
+}
+
 pub fn Tape.counts(self) -> Counts {
   var counts = Counts { trades: @trades.size }
   for key, print in @trades {
-    amendment = @amendments.get(key)
-    if amended(print, amendment) is some(standing) {
-      if amendment is not none { counts.corrected += 1 }
+    if @amended(key, print) is some(standing) {
+      if @amendments.has(key) { counts.corrected += 1 }
       if standing.is_excluded { counts.excluded += 1 }
     } else {
       counts.cancelled += 1
