@@ -555,6 +555,19 @@ test "so do reruns, whatever has failed or been changed" (
   compare_runs(evening, [Run { ..plain_run, conditions: first }] + reruns + [plain_run])
 }
 
+// The other evenings are too thin for a trade to have several amendments, or for two to tie.
+test "so does one instrument's busy tape" (
+  evening: Evening,
+  trades: [Print; 3],
+  amendments: [(Print, Id); 8],
+) {
+  corrections = amendments.map(((print, id)) => Print { ..print, role: :correct(id) })
+  prints = (
+    corrections + trades.map(print => Print { ..print, role: :trade }) + evening.prints
+  ).map(print => Print { ..print, name: :a, minute: print.minute % 2, stamp: :utc })
+  compare_runs(Evening { ..evening, prints, has_actions: true }, [plain_run])
+}
+
 // Rows with the same minute stay in order, and the minutes are put in order of rank.
 test "apart from ties in time, the order of the rows never changes the report" (
   evening: Evening,
