@@ -1,0 +1,40 @@
+#!/usr/bin/env python3
+"""Pipes 2 million trades, with conditions and amendments, through the built program, $PROGRAM."""
+import json
+import os
+import subprocess
+
+INSTRUMENTS, TRADES_EACH = 20_000, 100
+names = [f"S{number:05}" for number in range(INSTRUMENTS)]
+
+with open("closes.csv", "w") as closes:
+    closes.write("instrument,close,tick_size,auction_time\n")
+    closes.writelines(f"{name},100.00,0.01,2027-01-07T16:00:00Z\n" for name in names)
+
+with open("desks.json", "w") as file:
+    desk = {"name": "control", "address": "control@firm.example", "tolerance_ticks": 2, "rule": "true"}
+    firm = {"sender": "closes@firm.example", "stale_after_seconds": 900, "excluded_conditions": ["I"]}
+    json.dump({**firm, "desks": [desk]}, file)
+
+# Every instrument has these rows. Its last trade is an odd lot, the one before that is cancelled,
+# and the one before that is corrected to 3 ticks off. The amendments are at the file's two ends.
+rows = ["2027-01-07T16:30:00Z,100.03,@,97,correct"]
+for turn in range(TRADES_EACH):
+    time = f"2027-01-07T15:{58 + turn // 60}:{turn % 60:02}Z"
+    rows.append(f"{time},100.00,{'@ I' if turn == 99 else '@'},{turn},")
+rows += ["2027-01-07T16:10:00Z,,,98,cancel", "2027-01-07T16:20:00Z,100.01,@,97,correct"]
+
+os.mkdir("record")
+report = subprocess.check_output(
+    [os.environ["PROGRAM"], "--day", "2027-01-07", "--closes", "closes.csv", "--prints", "/dev/stdin"]
+    + ["--desks", "desks.json", "--record", "record", "--dry-run"],
+    input="instrument,time,price,condition,trade_id,action\n"
+    + "".join(f"{name},{row}\n" for row in rows for name in names),
+    text=True, timeout=40,
+)
+
+assert report.splitlines()[:2] == [
+    "Closing prices for 2027-01-07: 20,000 exceptions",
+    "Trades: 2000000, cancelled: 20000, corrected: 20000, excluded: 20000",
+]
+assert report.count("far_from_close  100.00     100.03      3  2027-01-07T15:59:37Z") == INSTRUMENTS
