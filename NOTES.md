@@ -46,4 +46,5 @@ None.
 - A price has up to 8 decimal places, and is within 10 billion of zero on either side. Ticks are negative when the last sale is below the close.
 - A part of a tick counts as a whole one, so 2.5 ticks is 3, and is over a tolerance of 2.
 - A difference that no desk's rule picks is judged by `unassigned_tolerance_ticks`. That's 0 unless the desks file gives it, so that any such difference is listed as unassigned.
+- The report's counts of trades have no commas between their thousands.
 - Mails and the report show times in UTC. In the attachment, a `'` goes before an instrument that a spreadsheet would run as a formula or change as a number. No other instrument is marked, so Excel may show one such as `MAR27` as a date.

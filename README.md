@@ -18,7 +18,8 @@ mail a day, so use a dry run first to see that the files are complete, and are t
 A run, dry or real, is refused if its files look incomplete:
 - the closes or the prints don't end with a line break (LF or CRLF);
 - the closes file has no rows; or
-- no print's date, as it's written, is the trading day.
+- no print's date, as it's written, is the trading day. A cancelled or excluded trade counts here,
+  and an amendment doesn't.
 
 If you know that the files are right, `--accept-incomplete` waives these three checks, and nothing
 else. **They're only a guess.** A file that's cut between two rows still passes, and so does a wrong
@@ -39,12 +40,14 @@ The two CSV files have a header, and may have other columns too. Times are writt
 `2027-01-07T16:00:00-05:00`.
 - **[Closes](example/closes.csv):** `instrument,close,tick_size,auction_time`. A blank `close` is a
   missing close, and then the other two may be blank as well.
-- **[Prints](example/prints.csv):** `instrument,time,price`, in any order. An instrument's *last
-  sale* is its latest print from strictly before its auction, whatever offsets the two are written
-  in. So the auction's own trade doesn't count, **unless it's stamped earlier than `auction_time`.**
-  Then it's still a last sale, and hides the true one.
+- **[Prints](example/prints.csv):** `instrument,time,price`, in any order, and optionally
+  `condition`, `trade_id` and `action`. An instrument's *last sale* is its latest trade from strictly
+  before its auction, whatever offsets the two are written in, that's neither cancelled nor excluded.
+  So the auction's own trade doesn't count, **unless it's stamped earlier than `auction_time`.** Then
+  it's still a last sale, and hides the true one, unless its condition is excluded.
 - **[Desks](example/desks.json):** each desk's `name`, `address`, `tolerance_ticks` and `rule`, and
-  the firm's `sender`, `stale_after_seconds` and `unassigned_tolerance_ticks`.
+  the firm's `sender`, `stale_after_seconds`, `unassigned_tolerance_ticks` and, optionally,
+  `excluded_conditions`.
 
 A rule tests `instrument` and `kind` against texts in quotes, with `=`, `!=`, `<`, `>`, `in`,
 `starts_with`, `contains`, `like`, `and`, `or` and `not`. The rule `true` picks everything. List many
@@ -57,13 +60,49 @@ instruments with `in`, since hundreds of `or`s are slow.
 | `far_from_close` | The last sale is more ticks from the close than the desk's tolerance |
 | `missing_close` | The instrument's close is blank |
 | `stale_print` | The last sale is more than `stale_after_seconds` before the auction |
-| `no_last_sale` | All of the instrument's prints are at or after its auction |
+| `no_last_sale` | The instrument is in the closes file, and each of its prints is excluded, or is at or after its auction |
 | `only_in_closes` | The instrument has no prints |
-| `only_in_prints` | The instrument isn't in the closes file |
+| `only_in_prints` | The instrument has prints, but isn't in the closes file |
+| `unmatched_amendment` | One or more of the instrument's amendments name a trade that isn't in the file |
+
+Neither a cancelled trade nor an amendment counts as a print in this table.
+
+### Conditions
+`excluded_conditions` is a list of codes, such as `["I", "Z"]`. A code can't be blank or hold a space.
+If any is listed, the prints need a `condition` column, which holds any number of codes, separated by
+spaces. Codes match whole and exactly. A trade with a listed code is *excluded*: it's never the last
+sale, but still shows that its instrument traded.
+
+### Cancels and corrections
+A row's `action` is blank for a trade, or else `cancel` or `correct`. Those two *amend* the trade with
+the same instrument and `trade_id`. An amendment's `time` is when it was reported, and its row may be
+anywhere.
+
+    instrument,time,price,condition,trade_id,action
+    ACME,2027-01-07T15:59:00-05:00,110.00,@ I,1,
+    ACME,2027-01-07T15:59:30-05:00,100.00,@,2,
+    ACME,2027-01-07T16:15:00-05:00,100.05,@,1,correct
+    ACME,2027-01-07T16:20:00-05:00,,,2,cancel
+
+- A cancelled trade counts as never printed, whatever corrections it has. A cancel's price and
+  condition aren't read.
+- A correction replaces the trade's price and its whole condition, but not its time. Of several, the
+  latest wins, and then the later row. So the last sale above is 100.05, at 15:59:00.
+- A file with an `action` column needs a `trade_id` column. A trade's ID may be blank, but two trades
+  of one instrument can't share one. An amendment needs an ID, and a correction a price. Any of these
+  mistakes, or another action, stops the run, even with `--accept-incomplete`.
+
+**Memory.** With an `action` column, every trade is kept until the file ends. That takes about 130
+bytes for each trade, and as much again for each one that's amended. So 2 million trades need about
+260 MB with IDs of 12 characters, or 320 MB with IDs of 36, and 20 million need 2.6 GB. Without that
+column no print is kept, even if codes are listed.
 
 ## The report
 It shows what became of each desk's mail, and then each exception, under **Assigned** if a desk got
 it, or else under **Unassigned** with the reason. Those are for the analyst to follow up.
+- With a listed code or an `action` column, its second line counts the trades, before or after the
+  auction, as in `Trades: 9, cancelled: 1, corrected: 2, excluded: 3`. The first is all of them. A
+  cancelled trade is neither corrected nor excluded, and exclusion is judged after correction.
 - `NOT SENT`: the relay didn't take the mail. Mend the cause and run it again. A refused address
   holds up no other desk, unless the relay says that it's closing down.
 - `UNCONFIRMED`: the relay may have taken the mail, so it won't be sent again. If you find that it
@@ -77,10 +116,18 @@ it, or else under **Unassigned** with the reason. Those are for the analyst to f
 
 ## What's proved, and what's tested
 Proved, with where each proof stops:
-- **Closes.** No print changes an official close, and none from the auction's time or later becomes
-  a last sale. The close in an exception's row is the one that was read from the closes file. Reading
-  the files' values, writing a price as text, and a row's last sale and ticks, are only tested.
-- **Kinds.** Given the closes and the last sales, each of the six kinds is found exactly when the
+- **Closes.** No print or amendment changes an official close, and no print from the auction's time or
+  later becomes a last sale. The close in an exception's row is the one that was read from the closes
+  file. Reading the files' values, writing a price as text, and a row's last sale and ticks, are only
+  tested.
+- **Conditions and amendments.** Given the trades, the amendments and which of them have a listed
+  code, a last sale is never a cancelled or excluded trade, or a price that was corrected away. It has
+  its trade's own time, and no eligible trade is later. An instrument counts as having traded exactly
+  when it has a trade that isn't cancelled, and as having an unmatched amendment exactly when it has
+  one. Matching the codes, passing each row on as what it is, which of two trades wins a tie in a file
+  with actions, the refusals, the report's counts, and that the rows' order doesn't change the whole
+  report, are only tested.
+- **Kinds.** Given the closes and the last sales, each of the seven kinds is found exactly when the
   table above says. A desk is owed a difference that its rule picks exactly when it's greater than
   the desk's tolerance. What a rule picks is only tested.
 - **Mails.** A desk's mail is addressed to it alone, and its attachment reads back as one row for
@@ -101,11 +148,12 @@ Proved, with where each proof stops:
 - **Bad input.** Nobody is mailed until all three files have been read, with no unreadable row passed
   over. Exit code 2 means that nobody was mailed. A run that prints its report exits with 0 only if
   all that each desk is owed counts as received. A dry run sends nothing and writes no entry.
-  That a CSV file's lines run to its very end is only tested.
+  Each CSV file is read to its very end: if it doesn't change meanwhile, the lines that go to the CSV
+  library, with their endings and any byte-order mark, add up to exactly what it holds.
 - **Incomplete files.** Without `--accept-incomplete`, nobody is mailed unless each line that was read
   from the two CSV files ended with a line break, each file had a row, and some print's time began
-  with the trading day. Splitting a file into lines, keeping a time's text, and that a complete file
-  is accepted, are only tested.
+  with the trading day. That a line stops at its first line break, keeping a time's text, that an
+  amendment's date doesn't count, and that a complete file is accepted, are only tested.
 
 The proofs don't show that a run finishes, or never panics. That a rule has an answer for each
 exception is checked at run time, as are the limits on the values in the files.
@@ -114,11 +162,12 @@ How the rest is tested:
 - The whole command is compared with a plain model, on generated evenings of up to six runs. Between
   runs the prices change, desks are added, renamed, readdressed and removed, and the power is cut.
   During them the relay may be down, defer, refuse or lose its reply, or the disk may be full. The
-  files may be cut off, empty or yesterday's.
+  files may be cut off, empty or yesterday's, and may have conditions and amendments.
 - Simulations kill a run, cut the power, fail the disk and lose replies partway through, and have
   runs overlap.
 - Scripts run the built program against a relay on a real socket. They try STARTTLS with a login and
   a private root, impostors, a wrong password, every refusal of an address, and a relay that keeps a
   mail without saying so. They need `python3` and `openssl`.
-- Size: 2 million prints for 20,000 instruments take a second or two, and about 30 MB. A script
-  checks that the time grows in step with the prints, the exceptions and the desks.
+- Size: 2 million prints for 20,000 instruments take a second or two, and about 30 MB. With
+  conditions and amendments they take two or three, also through a pipe. A script checks that the time
+  grows in step with the prints, the exceptions and the desks.
