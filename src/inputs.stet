@@ -292,7 +292,10 @@ spec fn is_reading(input: io.Reader, contents: [u8]) -> Bool {
 fn buffer_line(edit input: io.Reader) -> Size {
   claim input.name == old input.name and input.end == old input.end
   claim input.position() == (old input).position()
-  claim if succeeds { result <= input.buffered().size }
+  claim if succeeds {
+    io.Reader.fill never failed and result <= input.buffered().size
+  }
+
   claim every contents: List<u8> {
     if succeeds
         and io.holds(input.name, contents)
