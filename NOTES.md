@@ -1,7 +1,7 @@
 # Notes
 
 ## Open questions about the spec
-None.
+- **May a `corrected_time` make a last sale of a trade that was stamped at or after its auction?** Say a trade is stamped 16:01, the auction is at 16:00, and a correction gives 15:59. The ticket that added the column says that the new time decides which trade is the last sale. But rules 1 and 11 forbid that here, and the ticket doesn't name them, so they're kept: the trade counts as corrected, and is still never the last sale. Such a row still has to be edited by hand. If the answer is yes, those two rules have to go by the corrected time, and so does `Tape.to_book`.
 
 ## Rules that must always hold
 1. A trade printed at or after its instrument's closing auction never replaces or changes the official close, and is never the last sale that's compared with it.
@@ -12,7 +12,7 @@ None.
 6. Nobody is mailed on the strength of a file that couldn't be read in full.
 7. Nobody is mailed from files that fail one of README.md's three checks for being incomplete, unless the analyst passes `--accept-incomplete`.
 8. A desk that the relay would take gets its one mail, whichever other addresses the relay refuses.
-9. The last sale is never a cancelled or excluded trade, or a price that was corrected away.
+9. The last sale is never a cancelled or excluded trade, whatever time it's given, or a price that was corrected away.
 10. Apart from ties in time, the order of the rows never changes the report.
 11. No amendment changes a close, or makes a last sale of a trade printed at or after the auction.
 
@@ -30,16 +30,19 @@ None.
 - A run waits while another is using the record folder. A damaged entry for the day stops the run.
 - One bad row stops the run, and so does an instrument that's listed twice in the closes file. So does a file with no header, even with `--accept-incomplete`.
 - A last line with no line break is reported as cut off, whatever else is wrong with it.
-- Each auction's date, as it's written, has to be the trading day. A print may be from any day, so long as one is dated on the trading day. That one may be for any instrument, before or after its auction, and even cancelled or excluded. An amendment doesn't count.
+- Each auction's date, as it's written, has to be the trading day. A print may be from any day, so long as one is dated on the trading day. That one may be for any instrument, before or after its auction, and even cancelled or excluded. A trade counts by its own `time`, and not by a `corrected_time`. An amendment doesn't count.
 - Instruments and trade IDs match exactly, apart from spaces around them. In a rule, `starts_with`, `contains` and `like` ignore the case of ASCII letters, and the other tests don't.
 - A rule with an unknown field or kind, or with a value that isn't a text, stops the run. So does a test that no kind passes, such as `kind like 'stale'`.
 - Times are compared to the nanosecond, and any further digits are dropped.
-- Of two prints with the same time, the later row is the last sale. A corrected trade keeps its own row.
+- Of two prints with the same time, the later row is the last sale. A corrected trade keeps its own row, even if it's given another time.
+- A trade takes the `corrected_time` of its winning correction, which is the latest by `time`, and then the later row. If that one's is blank, the trade has its own time, whatever another correction gave.
+- A trade can only be the last sale if both its own time and any `corrected_time` that it takes are before its auction.
 - If an instrument has no auction time, its last sale is its latest eligible print, and is never stale.
 - A tab or a line break counts as a space, both between a print's codes and in a listed code.
-- An empty `excluded_conditions` lists no code. With no listed code the `condition` column isn't read, and with no `action` column the `trade_id` column isn't.
+- An empty `excluded_conditions` lists no code. With no listed code the `condition` column isn't read, and with no `action` column the `trade_id` and `corrected_time` columns aren't.
 - Column names and actions are in lower case. A column named `Action` is just another column, and an action of `Cancel` stops the run.
 - Every amendment needs a time that can be read, even a cancel. It may be on any day, and even before its trade's time.
+- A `corrected_time` is only read on a correction's row. There it has to be blank or readable, even if the correction doesn't win or has no trade. It may be on any day, and even after the correction's own `time`.
 - Two trades with the same instrument and ID stop the run even if that ID is cancelled. Any number of trades may have a blank ID.
 - A trade's or a correction's price has to be readable even if the trade is cancelled, excluded or corrected again.
 - One instrument can have several exceptions, such as a last sale that's both far and stale. One that's absent from the closes file is `only_in_prints`, and not `missing_close` or `no_last_sale`, so long as it has a trade that isn't cancelled.
