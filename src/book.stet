@@ -76,6 +76,6 @@ pub fn Book.add_unmatched_amendment(edit self, instrument: Str) {
   @unmatched.add(instrument)
 }
 
-fn Book.is_at_or_after_auction(self, instrument: Str, at: Timestamp) -> Bool {
+pub fn Book.is_at_or_after_auction(self, instrument: Str, at: Timestamp) -> Bool {
   @closes.get(instrument)?.auction is some(auction) and at >= auction
 }

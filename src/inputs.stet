@@ -165,7 +165,7 @@ fn add_amendment(
     "correct" => {
       price = decode<PriceCell>(cells).price
         else fail InvalidRow { reason: "a correction needs a price" }
-      :correct(price, has_excluded_code(cells, excluded_codes))
+      :correct(price, has_excluded_code(cells, excluded_codes), none)
     }
     else => fail InvalidRow { reason: "action: must be blank, cancel or correct" }
   }

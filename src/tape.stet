@@ -8,7 +8,8 @@ import ./prices { Price }
 type TradeId = given(Text) | blank(position: Int)
 data TradeKey { instrument: Text, id: TradeId }
 
-pub type Change = cancel | correct(price: Price, is_excluded: Bool)
+// A correction with no `corrected_time` leaves the trade its own time.
+pub type Change = cancel | correct(price: Price, is_excluded: Bool, corrected_time: Timestamp?)
 pub data Amendment { change: Change, reported: Timestamp }
 
 // These count trades, before or after the auction. A cancelled one is neither corrected nor
@@ -59,13 +60,17 @@ spec fn Tape.is_cancelled(self, key: TradeKey) -> Bool {
   any row in @history { row.key == key and row.amendment.change is :cancel }
 }
 
-// Whether this trade ends up with this price, and is neither cancelled nor excluded.
-spec fn Tape.stands_at(self, key: TradeKey, print: Print, price: Price) -> Bool {
+// Whether this trade ends up with this price and time, and is neither cancelled nor excluded.
+spec fn Tape.stands_at(self, key: TradeKey, print: Print, sale: Sale) -> Bool {
   if every row in @history { row.key != key } {
-    print.sale.price == price and not print.is_excluded
+    print.sale == sale and not print.is_excluded
   } else {
     not @is_cancelled(key) and any at, row in @history {
-      row.key == key and wins(@history, at) and row.amendment.change == :correct(price, false)
+      row.key == key
+        and wins(@history, at)
+        and row.amendment.change is :correct(price, false, corrected_time)
+        and sale.price == price
+        and sale.at == (corrected_time else print.sale.at)
     }
   }
 }
@@ -119,16 +124,18 @@ fn Amendment.overrides(self, earlier_row: Amendment) -> Bool {
 // Returns the trade as it stands, or none if it's cancelled.
 fn Tape.amended(self, key: TradeKey, print: Print) -> Print? {
   claim (result is none) == @is_cancelled(key)
-  claim if result is some(standing) { standing.sale.at == print.sale.at }
-  claim every price: Price {
-    @stands_at(key, print, price)
-      == (result is some(standing) and not standing.is_excluded and standing.sale.price == price)
+  claim every sale: Sale {
+    @stands_at(key, print, sale)
+      == (result is some(standing) and not standing.is_excluded and standing.sale == sale)
   }
 
   match @amendments.get(key)?.change {
     none => print
     some(:cancel) => none
-    some(:correct(price, is_excluded)) => Print { sale: Sale { ..print.sale, price }, is_excluded }
+    some(:correct(price, is_excluded, corrected_time)) => Print {
+      sale: Sale { price, at: corrected_time else print.sale.at },
+      is_excluded,
+    }
   }
 }
 
@@ -136,21 +143,24 @@ pub fn Tape.to_book(self, take closes: Map<Text, Close>) -> Book {
   // No amendment changes a close.
   claim identical(result.closes, old closes)
 
-  // A last sale is a trade that stands, at its own time, and at no price that was corrected away.
-  // Book's own claim then says that the trade was printed before the auction.
+  // A last sale is a trade that was printed before the auction and still stands, at no price or
+  // time that was corrected away. Book's own claim says that its new time is before the auction
+  // too.
   claim every instrument, sale in result.last_sales {
     any key, print in @trades {
       key.instrument == instrument
-        and print.sale.at == sale.at
-        and @stands_at(key, print, sale.price)
+        and not is_late(result, instrument, print.sale)
+        and @stands_at(key, print, sale)
     }
   }
 
-  // No trade that stands, from before the auction, is later than the last sale.
+  // No trade that stands, with both of its times before the auction, is later than the last sale.
   claim every key, print in @trades {
-    every price: Price {
-      if @stands_at(key, print, price) and not is_late(result, key.instrument, print) {
-        result.last_sales.get(key.instrument) is some(sale) and sale.at >= print.sale.at
+    every sale: Sale {
+      if @stands_at(key, print, sale)
+          and not is_late(result, key.instrument, print.sale)
+          and not is_late(result, key.instrument, sale) {
+        result.last_sales.get(key.instrument) is some(last) and last.at >= sale.at
       }
     }
   }
@@ -169,7 +179,12 @@ pub fn Tape.to_book(self, take closes: Map<Text, Close>) -> Book {
 
   var book = Book.new(closes)
   for key, print in @trades {
-    if @amended(key, print) is some(standing) { book.add_print(key.instrument, standing) }
+    standing = @amended(key, print) else continue
+
+    // A trade that was printed at or after its auction stays there, whatever time it's given.
+    stays_late = standing.sale.at < print.sale.at
+      and book.is_at_or_after_auction(key.instrument, print.sale.at)
+    book.add_print(key.instrument, if stays_late { print } else { standing })
   }
 
   for key, _ in @amendments {
@@ -179,8 +194,8 @@ pub fn Tape.to_book(self, take closes: Map<Text, Close>) -> Book {
   book
 }
 
-spec fn is_late(book: Book, instrument: Str, print: Print) -> Bool {
-  book.closes.get(instrument)?.auction is some(auction) and print.sale.at >= auction
+spec fn is_late(book: Book, instrument: Str, sale: Sale) -> Bool {
+  book.closes.get(instrument)?.auction is some(auction) and sale.at >= auction
 }
 
 pub fn Tape.counts(self) -> Counts {
