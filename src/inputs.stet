@@ -24,7 +24,7 @@ data PrintRow is Csv { instrument: Instrument, time: PrintTime, price: Price }
 // Which of these are read depends on the header, the desks file and the row's action.
 data ActionCells is Csv { action: Text?, trade_id: Text? }
 data AmendmentCells is Csv { instrument: Instrument, time: Timestamp }
-data PriceCell is Csv { price: Price? }
+data CorrectionCells is Csv { price: Price?, corrected_time: Timestamp? }
 data ConditionCell is Csv { condition: Text }
 
 // A print's date also counts as it's written, so its text is kept beside its instant.
@@ -152,7 +152,7 @@ fn read_prints_header(header: [Text], excluded_codes: [Code]) -> Bool {
   has_actions
 }
 
-// A cancel's price and condition aren't read.
+// A cancel's price, condition and corrected time aren't read.
 fn add_amendment(
   edit tape: Tape,
   cells: csv.LineReader,
@@ -163,9 +163,9 @@ fn add_amendment(
   change: Change = match action {
     "cancel" => :cancel
     "correct" => {
-      price = decode<PriceCell>(cells).price
-        else fail InvalidRow { reason: "a correction needs a price" }
-      :correct(price, has_excluded_code(cells, excluded_codes), none)
+      correction = decode<CorrectionCells>(cells, allow_missing: ["corrected_time"])
+      price = correction.price else fail InvalidRow { reason: "a correction needs a price" }
+      :correct(price, has_excluded_code(cells, excluded_codes), correction.corrected_time)
     }
     else => fail InvalidRow { reason: "action: must be blank, cancel or correct" }
   }
@@ -206,8 +206,8 @@ fn parse_auction_time(text: Str, day: Date) -> Timestamp? {
 
 fn is_written_on(time: Str, day: Date) -> Bool { time.starts_with("{day}") }
 
-fn decode<T: Csv + Owned>(cells: csv.LineReader) -> T {
-  cells.decode<T>(csv.RecordOptions { trim_cells: true })
+fn decode<T: Csv + Owned>(cells: csv.LineReader, allow_missing: [Str] = []) -> T {
+  cells.decode<T>(csv.RecordOptions { allow_missing, trim_cells: true })
 }
 
 // What `read_header` returns is passed to `handle` with each row, and is then returned.

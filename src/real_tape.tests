@@ -160,7 +160,7 @@ test "a cancelled trade counts as never printed" {
   })
 }
 
-test "a correction replaces a trade's price, and not its time or its row" {
+test "a correction with no corrected time replaces a trade's price, and not its time or its row" {
   with_tool(() => {
     write_closes("ACME BOLT CORE DYNE EDGE")
     write_desks()
@@ -381,5 +381,321 @@ test "an instrument with amendments of unknown trades gets one exception for the
     expect reconcile(prints, "").exit_code == 0 and reconcile(prints, "").exit_code == 0
     expect mails() is [_, control] and control.contains("Amendment of an unknown trade")
     expect mails()[1].contains("\nCORE,unmatched_amendment,100.00,100.00,0,")
+  })
+}
+
+// The closes of the tests of corrected times.
+fn write_three_closes() {
+  rows =
+    ["ACME,100.00", "BOLT,25.50", "CORE,40.00"].map(row => "{row},0.01,2027-01-07T16:00:00-05:00\n")
+  write_file("closes.csv", "instrument,close,tick_size,auction_time\n{rows.join("")}")
+}
+
+test "a corrected time decides which trade is the last sale" {
+  with_tool(() => {
+    write_three_closes()
+    write_desks()
+    prints = """
+      instrument,time,price,condition,trade_id,action,corrected_time
+      ACME,2027-01-07T15:58:00-05:00,100.01,@,1,,
+      ACME,2027-01-07T15:59:00-05:00,101.50,@,2,,
+      ACME,2027-01-07T16:10:00-05:00,101.50,@,2,correct,2027-01-07T10:59:00-05:00
+      BOLT,2027-01-07T14:59:00-05:00,25.50,@,1,,
+      BOLT,2027-01-07T16:11:00-05:00,25.50,@,1,correct,2027-01-07T15:59:00-05:00
+      CORE,2027-01-07T16:12:00-05:00,40.10,@,1,correct,2027-01-07T15:59:30-05:00
+      CORE,2027-01-07T11:00:00-05:00,40.30,@,1,,
+      CORE,2027-01-07T15:59:00-05:00,40.00,@,2,,
+
+      """
+    expect reconcile(prints) == CommandResult {
+      stdout: """
+        Closing prices for 2027-01-07: 1 exception
+        Trades: 5, cancelled: 0, corrected: 3, excluded: 0
+
+        desk      exceptions  missed  mail
+        equities           1       0  would be sent, but this is a dry run
+
+        Assigned: 1
+        instrument  kind            close  last_sale  ticks  last_sale_time        desks
+        CORE        far_from_close  40.00      40.10     10  2027-01-07T20:59:30Z  equities
+
+        Unassigned: none
+
+        """,
+    }
+  })
+}
+
+test "a corrected time, at any offset and on any day, decides whether a last sale is stale" {
+  with_tool(() => {
+    write_three_closes()
+    write_desks()
+    prints = """
+      instrument,time,price,condition,trade_id,action,corrected_time
+      ACME,2027-01-07T15:59:00-05:00,100.00,@,1,,
+      ACME,2027-01-07T16:10:00-05:00,100.00,@,1,correct,2027-01-07T20:45:00Z
+      BOLT,2027-01-07T15:59:00-05:00,25.50,@,1,,
+      BOLT,2027-01-07T16:10:00-05:00,25.50,@,1,correct,2027-01-07T21:44:59+01:00
+      CORE,2027-01-07T15:59:00-05:00,40.00,@,1,,
+      CORE,2027-01-07T16:10:00-05:00,40.00,@,1,correct,2027-01-06T15:59:00-05:00
+
+      """
+    expect reconcile(prints) == CommandResult {
+      stdout: """
+        Closing prices for 2027-01-07: 2 exceptions
+        Trades: 3, cancelled: 0, corrected: 3, excluded: 0
+
+        desk      exceptions  missed  mail
+        equities           2       0  would be sent, but this is a dry run
+
+        Assigned: 2
+        instrument  kind         close  last_sale  ticks  last_sale_time        desks
+        BOLT        stale_print  25.50      25.50      0  2027-01-07T20:44:59Z  equities
+        CORE        stale_print  40.00      40.00      0  2027-01-06T20:59:00Z  equities
+
+        Unassigned: none
+
+        """,
+    }
+  })
+}
+
+test "the winning correction goes by time and then by row, and only its corrected time counts" {
+  with_tool(() => {
+    write_three_closes()
+    write_desks()
+    prints = """
+      instrument,time,price,condition,trade_id,action,corrected_time
+      ACME,2027-01-07T15:50:00-05:00,100.00,@,1,,
+      ACME,2027-01-07T16:20:00-05:00,100.10,@,1,correct,2027-01-07T15:52:00-05:00
+      ACME,2027-01-07T16:10:00-05:00,100.20,@,1,correct,2027-01-07T15:58:00-05:00
+      BOLT,2027-01-07T15:50:00-05:00,25.50,@,1,,
+      BOLT,2027-01-07T16:10:00-05:00,25.50,@,1,correct,2027-01-07T15:58:00-05:00
+      BOLT,2027-01-07T16:20:00-05:00,25.60,@,1,correct,
+      CORE,2027-01-07T15:50:00-05:00,40.00,@,1,,
+      CORE,2027-01-07T16:10:00-05:00,40.20,@,1,correct,2027-01-07T15:58:00-05:00
+      CORE,2027-01-07T16:10:00-05:00,40.10,@,1,correct,2027-01-07T15:53:00-05:00
+
+      """
+    expect reconcile(prints) == CommandResult {
+      stdout: """
+        Closing prices for 2027-01-07: 3 exceptions
+        Trades: 3, cancelled: 0, corrected: 3, excluded: 0
+
+        desk      exceptions  missed  mail
+        equities           3       0  would be sent, but this is a dry run
+
+        Assigned: 3
+        instrument  kind             close  last_sale  ticks  last_sale_time        desks
+        ACME        far_from_close  100.00     100.10     10  2027-01-07T20:52:00Z  equities
+        BOLT        far_from_close   25.50      25.60     10  2027-01-07T20:50:00Z  equities
+        CORE        far_from_close   40.00      40.10     10  2027-01-07T20:53:00Z  equities
+
+        Unassigned: none
+
+        """,
+    }
+  })
+}
+
+test "a trade that's given another time keeps its row for ties, and may be moved to the auction" {
+  with_tool(() => {
+    write_three_closes()
+    write_desks()
+    prints = """
+      instrument,time,price,condition,trade_id,action,corrected_time
+      ACME,2027-01-07T15:00:00-05:00,100.50,@,1,,
+      ACME,2027-01-07T15:59:00-05:00,100.10,@,2,,
+      ACME,2027-01-07T16:10:00-05:00,100.50,@,1,correct,2027-01-07T15:59:00-05:00
+      BOLT,2027-01-07T16:10:00-05:00,25.90,@,2,correct,2027-01-07T15:59:00-05:00
+      BOLT,2027-01-07T15:59:00-05:00,25.60,@,1,,
+      BOLT,2027-01-07T15:00:00-05:00,25.90,@,2,,
+      CORE,2027-01-07T15:59:00-05:00,40.00,@,1,,
+      CORE,2027-01-07T16:10:00-05:00,40.00,@,1,correct,2027-01-07T16:00:00-05:00
+
+      """
+    expect reconcile(prints) == CommandResult {
+      stdout: """
+        Closing prices for 2027-01-07: 3 exceptions
+        Trades: 5, cancelled: 0, corrected: 3, excluded: 0
+
+        desk      exceptions  missed  mail
+        equities           3       0  would be sent, but this is a dry run
+
+        Assigned: 3
+        instrument  kind             close  last_sale  ticks  last_sale_time        desks
+        ACME        far_from_close  100.00     100.10     10  2027-01-07T20:59:00Z  equities
+        BOLT        far_from_close   25.50      25.90     40  2027-01-07T20:59:00Z  equities
+        CORE        no_last_sale     40.00                                          equities
+
+        Unassigned: none
+
+        """,
+    }
+  })
+}
+
+test "a corrected time isn't read on a trade or a cancel, and revives no trade" {
+  with_tool(() => {
+    write_three_closes()
+    write_desks(`["I"]`)
+    prints = """
+      instrument,time,price,condition,trade_id,action,corrected_time
+      ACME,2027-01-07T15:55:00-05:00,100.10,@,1,,n/a
+      ACME,2027-01-07T15:00:00-05:00,101.00,@,2,,
+      ACME,2027-01-07T16:05:00-05:00,,,2,cancel,n/a
+      ACME,2027-01-07T16:10:00-05:00,101.00,@,2,correct,2027-01-07T15:59:00-05:00
+      BOLT,2027-01-07T15:55:00-05:00,25.60,@,1,,2027-01-07T09:30:00-05:00
+      BOLT,2027-01-07T15:00:00-05:00,26.00,@,2,,
+      BOLT,2027-01-07T16:10:00-05:00,26.00,@ I,2,correct,2027-01-07T15:59:00-05:00
+      CORE,2027-01-07T15:55:00-05:00,40.00,@,1,,
+      CORE,2027-01-07T16:10:00-05:00,41.00,@,9,correct,2027-01-07T15:59:00-05:00
+
+      """
+    expect reconcile(prints) == CommandResult {
+      stdout: """
+        Closing prices for 2027-01-07: 3 exceptions
+        Trades: 5, cancelled: 1, corrected: 1, excluded: 1
+
+        desk      exceptions  missed  mail
+        equities           3       0  would be sent, but this is a dry run
+
+        Assigned: 3
+        instrument  kind                  close  last_sale  ticks  last_sale_time        desks
+        ACME        far_from_close       100.00     100.10     10  2027-01-07T20:55:00Z  equities
+        BOLT        far_from_close        25.50      25.60     10  2027-01-07T20:55:00Z  equities
+        CORE        unmatched_amendment   40.00      40.00      0  2027-01-07T20:55:00Z  equities
+
+        Unassigned: none
+
+        """,
+    }
+  })
+}
+
+const timed_header = "instrument,time,price,condition,trade_id,action,corrected_time\n"
+
+test "a trade that was printed at or after the auction isn't the last sale, whatever time it's given" {
+  with_tool(() => {
+    write_closes("ACME BOLT")
+    write_desks()
+    late = each("16:00:00", "16:01:00")
+    rows = """
+      ACME,2027-01-07T15:58:00-05:00,100.03,@,1,,
+      ACME,2027-01-07T{late}-05:00,100.00,@,2,,
+      ACME,2027-01-07T16:10:00-05:00,100.00,@,2,correct,2027-01-07T15:59:00-05:00
+      BOLT,2027-01-07T{late}-05:00,100.00,@,1,,
+      BOLT,2027-01-07T16:10:00-05:00,100.00,@,1,correct,2027-01-07T15:59:00-05:00
+
+      """
+    expect reconcile(timed_header + rows) == CommandResult {
+      stdout: """
+        Closing prices for 2027-01-07: 2 exceptions
+        Trades: 3, cancelled: 0, corrected: 2, excluded: 0
+
+        desk      exceptions  missed  mail
+        equities           2       0  would be sent, but this is a dry run
+
+        Assigned: 2
+        instrument  kind             close  last_sale  ticks  last_sale_time        desks
+        ACME        far_from_close  100.00     100.03      3  2027-01-07T20:58:00Z  equities
+        BOLT        no_last_sale    100.00                                          equities
+
+        Unassigned: none
+
+        """,
+    }
+  })
+}
+
+test "the mail shows the corrected time, and spaces around it or its column's name don't count" {
+  with_tool(() => {
+    write_closes("ACME BOLT")
+    write_desks()
+    rows = """
+      ACME,2027-01-07T14:59:00-05:00,100.00,@,1,,
+      ACME,2027-01-07T16:10:00-05:00,100.03,@,1,correct, 2027-01-07T15:59:00.25-05:00\t
+      BOLT,2027-01-07T15:58:00-05:00,100.00,@,1,,
+      BOLT,2027-01-07T16:10:00-05:00,100.04,@,1,correct,{each(" ", `""`)}
+
+      """
+    expect reconcile(timed_header.replace(",", " , ") + rows, "").exit_code == 0
+    expect mails() is [mail]
+      and mail.contains("\nACME,far_from_close,100.00,100.03,3,2027-01-07T20:59:00.25Z,")
+      and mail.contains("\nBOLT,far_from_close,100.00,100.04,4,2027-01-07T20:58:00Z,")
+  })
+}
+
+test "with no action column, corrected times aren't read" {
+  with_tool(() => {
+    write_closes("ACME")
+    write_desks()
+    prints = """
+      instrument,time,price,corrected_time
+      ACME,2027-01-07T15:59:00-05:00,100.10,2027-01-07T10:00:00-05:00
+      ACME,2027-01-07T15:58:00-05:00,100.00,n/a
+
+      """
+    expect reconcile(prints) == CommandResult {
+      stdout: """
+        Closing prices for 2027-01-07: 1 exception
+
+        desk      exceptions  missed  mail
+        equities           1       0  would be sent, but this is a dry run
+
+        Assigned: 1
+        instrument  kind             close  last_sale  ticks  last_sale_time        desks
+        ACME        far_from_close  100.00     100.10     10  2027-01-07T20:59:00Z  equities
+
+        Unassigned: none
+
+        """,
+    }
+  })
+}
+
+test "an unreadable corrected time stops the run, even if its correction loses or has no trade" {
+  with_tool(() => {
+    write_closes("ACME")
+    write_desks()
+    unreadable_time = "corrected_time: must be a date and time, such as 2026-01-02T03:04:05Z"
+    for (cells, message) in [
+      ("100.00,@,1,correct,15:58", unreadable_time),
+      ("100.00,@,9,correct,15:58", unreadable_time),
+      ("100.00,@,1,correct,2027-01-07T15:58:00", unreadable_time),
+      (",@,1,correct,2027-01-07T15:58:00-05:00", "a correction needs a price"),
+    ] {
+      rows = """
+        ACME,2027-01-07T15:59:00-05:00,100.00,@,1,,
+        ACME,2027-01-07T16:10:00-05:00,{cells}
+        ACME,2027-01-07T16:20:00-05:00,100.00,@,1,correct,2027-01-07T15:58:00-05:00
+
+        """
+      expect_refused(timed_header + rows, "prints.csv: line 3: {message}")
+    }
+  })
+}
+
+test "only a trade's own time shows that the file is the trading day's" {
+  with_tool(() => {
+    write_closes("ACME")
+    write_desks()
+    moved_to_today = """
+      ACME,2027-01-06T15:59:00-05:00,100.00,@,1,,
+      ACME,2027-01-07T09:00:00-05:00,100.00,@,1,correct,2027-01-07T08:59:00-05:00
+
+      """
+    expect reconcile(timed_header + moved_to_today) == CommandResult {
+      exit_code: 2,
+      stderr: "reconcile: prints.csv: no print is dated on the trading day, 2027-01-07. "
+        + "If you know that the file is right, pass --accept-incomplete\n",
+    }
+
+    moved_to_yesterday = """
+      ACME,2027-01-07T08:59:00-05:00,100.00,@,1,,
+      ACME,2027-01-07T09:00:00-05:00,100.00,@,1,correct,2027-01-06T15:59:00-05:00
+
+      """
+    expect reconcile(timed_header + moved_to_yesterday).exit_code == 0
   })
 }
