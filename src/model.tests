@@ -21,6 +21,7 @@ data Print {
   stamp: Stamp,
   condition: Condition,
   role: Role,
+  corrected_time: (Stamp, Minute)?,
 }
 
 type Mailbox = x | y | z
@@ -67,6 +68,7 @@ data Evening {
   prints_ending: Ending,
   lists_codes: Bool,
   has_actions: Bool,
+  has_corrected_times: Bool,
 }
 
 // In a file with no `action` column, every row is a trade.
@@ -83,8 +85,16 @@ fn Evening.id_at(self, row: Int) -> Int? {
   }
 }
 
-// `print` has the price and the condition that the trade ends up with.
-data Trade { print: Print, id: Int?, is_cancelled: Bool, is_corrected: Bool, is_excluded: Bool }
+// `print` has the price, the condition and the time that the trade ends up with.
+data Trade {
+  row: Int,
+  printed: Print,
+  print: Print,
+  id: Int?,
+  is_cancelled: Bool,
+  is_corrected: Bool,
+  is_excluded: Bool,
+}
 
 fn trades_of(evening: Evening) -> List<Trade> {
   var trades = List<Trade>()
@@ -94,8 +104,13 @@ fn trades_of(evening: Evening) -> List<Trade> {
     amendments = amendments_of(evening, printed.name).filter(other => other.amends(id))
     is_cancelled = amendments.any(other => other.role is :cancel(_))
     latest = amendments.sorted_by(other => other.instant()).last() else printed
+    is_given_time = evening.has_corrected_times and not amendments.is_empty()
+    given_time = if is_given_time { latest.corrected_time } else { none }
+    (stamp, minute) = given_time else (printed.stamp, printed.minute)
     trades.push(Trade {
-      print: Print { ..printed, cents: latest.cents, condition: latest.condition },
+      row,
+      printed,
+      print: Print { ..printed, stamp, minute, cents: latest.cents, condition: latest.condition },
       id,
       is_cancelled,
       is_corrected: not is_cancelled and not amendments.is_empty(),
@@ -167,7 +182,7 @@ fn incomplete_files(evening: Evening) -> List<Text> {
 
   if evening.prints_ending is :cut_off
       or not trades_of(evening)
-        .any(trade => trade.print.stamp is :utc | :new_york | :yesterday_in_tokyo) {
+        .any(trade => trade.printed.stamp is :utc | :new_york | :yesterday_in_tokyo) {
     files.push("p")
   }
 
@@ -188,7 +203,7 @@ fn flags_of(evening: Evening, name: Name) -> List<Flag> {
   trades = trades_of(evening).filter(trade => trade.print.name == name)
   prints = trades.filter(trade => not trade.is_cancelled)
   eligible = prints
-    .filter(trade => not trade.is_excluded)
+    .filter(trade => not trade.is_excluded and trade.printed.instant() < (auction else 60))
     .map(trade => trade.print)
     .sorted_by(print => print.instant())
   last_sale = eligible.last_where(print => print.instant() < (auction else 60))
@@ -390,16 +405,22 @@ fn closes_file(evening: Evening) -> Text {
   text + evening.closes_ending.text
 }
 
+fn written(stamp: Stamp, minute: Minute) -> Text { "{stamp.start}{minute}{stamp.end}" }
+
 // `order` has the numbers of the rows, in the order that they're written.
 fn prints_file(evening: Evening, order: [Int]) -> Text {
   var text = "instrument,time,price"
   if evening.lists_codes { text.add(",condition") }
+  if evening.has_corrected_times { text.add(",corrected_time") }
   if evening.has_actions { text.add(",trade_id,action") }
   for row in order {
     print = evening.prints[row]
-    time = "{print.stamp.start}{print.minute}{print.stamp.end}"
-    text.add("\n{print.name.name},{time},{price(print.cents)}")
+    text.add("\n{print.name.name},{written(print.stamp, print.minute)},{price(print.cents)}")
     if evening.lists_codes { text.add(",{print.condition.text}") }
+    if evening.has_corrected_times {
+      text.add(",{print.corrected_time.map(((stamp, minute)) => written(stamp, minute)) else ""}")
+    }
+
     if evening.has_actions {
       action = match print.role {
         :trade | :trade_with_no_id => ""
@@ -568,20 +589,50 @@ test "so does one instrument's busy tape" (
   compare_runs(Evening { ..evening, prints, has_actions: true }, [plain_run])
 }
 
-// Rows with the same minute stay in order, and the minutes are put in order of rank.
-test "apart from ties in time, the order of the rows never changes the report" (
+// Puts three trades of one instrument first, and gives each a correction that may move it.
+fn with_moved_trades(evening: Evening, moves: [(Print, Print); 3]) -> Evening {
+  var prints = List<Print>()
+  for id, (trade, correction) in moves {
+    prints.push(Print { ..trade, name: :a, role: :trade })
+    prints.push(Print { ..correction, name: :a, role: :correct(id) })
+  }
+
+  Evening {
+    ..evening,
+    prints: prints + evening.prints,
+    has_actions: true,
+    has_corrected_times: true,
+  }
+}
+
+test "so do trades that are moved past each other and their auction" (
   evening: Evening,
+  moves: [(Print, Print); 3],
+) {
+  compare_runs(with_moved_trades(evening, moves), [plain_run])
+}
+
+// Rows with the same minute stay in order, and the minutes are put in order of rank. A trade ties
+// by the time that it ends up with.
+fn shuffled_rows(evening: Evening, ranks: [u8; 7]) -> List<Int> {
+  var minutes = evening.prints.map(print => print.minute)
+  for trade in trades_of(evening) { minutes[trade.row] = trade.print.minute }
+  evening.rows().sorted_by(row => (ranks[minutes[row]], minutes[row]))
+}
+
+test "apart from ties in time, the order of the rows never changes the report" (
+  plain: Evening,
+  moves: [(Print, Print); 3],
   ranks: [u8; 7],
 ) {
+  evening = each(plain, with_moved_trades(plain, moves))
   files: [(Str, [u8])] = [("c", closes_file(evening)), ("d", desks_file(evening)), ("r/README", "")]
   command =
     "--day 2027-01-07 --closes c --prints p --desks d --record r --dry-run --accept-incomplete"
   scenarios.run(main.main, autostart: false, files: files, () => {
     write_file("p", prints_file(evening, evening.rows()))
     first = run_command(command)
-    shuffled = evening.rows()
-      .sorted_by(row => (ranks[evening.prints[row].minute], evening.prints[row].minute))
-    write_file("p", prints_file(evening, shuffled))
+    write_file("p", prints_file(evening, shuffled_rows(evening, ranks)))
     expect first.exit_code == 0 and run_command(command) == first
   })
 }
