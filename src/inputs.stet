@@ -24,8 +24,12 @@ data PrintRow is Csv { instrument: Instrument, time: PrintTime, price: Price }
 // Which of these are read depends on the header, the desks file and the row's action.
 data ActionCells is Csv { action: Text?, trade_id: Text? }
 data AmendmentCells is Csv { instrument: Instrument, time: Timestamp }
-data CorrectionCells is Csv { price: Price?, corrected_time: Timestamp? }
+data PriceCell is Csv { price: Price? }
+data CorrectedTimeCell is Csv { corrected_time: Timestamp? }
 data ConditionCell is Csv { condition: Text }
+
+// Which of its optional columns a prints file has.
+data PrintsLayout { has_actions: Bool, has_corrected_times: Bool }
 
 // A print's date also counts as it's written, so its text is kept beside its instant.
 type PrintTime { at: Timestamp, written: Text }
@@ -93,14 +97,14 @@ pub fn read_prints(
   }
 
   var has_print_on_day = false, counts = Counts {}, tape = Tape.new()
-  file_has_actions = each_row(
+  file_layout = each_row(
     file,
     accept_incomplete,
     header => read_prints_header(header, excluded_codes),
-    (has_actions, cells) => {
-      tag = if has_actions { decode<ActionCells>(cells) } else { none }
+    (layout, cells) => {
+      tag = if layout.has_actions { decode<ActionCells>(cells) } else { none }
       if tag?.action is some(action) {
-        add_amendment(edit tape, cells, action, tag?.trade_id, excluded_codes)
+        add_amendment(edit tape, layout, cells, action, tag?.trade_id, excluded_codes)
         return
       }
 
@@ -108,7 +112,7 @@ pub fn read_prints(
       has_print_on_day = has_print_on_day or is_written_on(row.time.written, day)
       sale = Sale { price: row.price, at: row.time.at }
       print = Print { sale, is_excluded: has_excluded_code(cells, excluded_codes) }
-      if not has_actions {
+      if not layout.has_actions {
         book.add_print(row.instrument, print)
         counts.add(print)
       } else if not tape.add_trade(row.instrument, tag?.trade_id, print) {
@@ -125,7 +129,7 @@ pub fn read_prints(
     fail incomplete("no print is dated on the trading day, {day}")
   }
 
-  if file_has_actions {
+  if file_layout.has_actions {
     book = tape.to_book(book.closes)
     return tape.counts()
   }
@@ -133,8 +137,7 @@ pub fn read_prints(
   if excluded_codes.is_empty() { none } else { counts }
 }
 
-// Returns whether there's an `action` column.
-fn read_prints_header(header: [Text], excluded_codes: [Code]) -> Bool {
+fn read_prints_header(header: [Text], excluded_codes: [Code]) -> PrintsLayout {
   require_columns<PrintRow>(header)
   if not excluded_codes.is_empty() and not has_column(header, "condition") {
     fail Invalid {
@@ -149,12 +152,13 @@ fn read_prints_header(header: [Text], excluded_codes: [Code]) -> Bool {
     }
   }
 
-  has_actions
+  PrintsLayout { has_actions, has_corrected_times: has_column(header, "corrected_time") }
 }
 
 // A cancel's price, condition and corrected time aren't read.
 fn add_amendment(
   edit tape: Tape,
+  layout: PrintsLayout,
   cells: csv.LineReader,
   action: Str,
   trade_id: Text?,
@@ -163,9 +167,15 @@ fn add_amendment(
   change: Change = match action {
     "cancel" => :cancel
     "correct" => {
-      correction = decode<CorrectionCells>(cells, allow_missing: ["corrected_time"])
-      price = correction.price else fail InvalidRow { reason: "a correction needs a price" }
-      :correct(price, has_excluded_code(cells, excluded_codes), correction.corrected_time)
+      price = decode<PriceCell>(cells).price
+        else fail InvalidRow { reason: "a correction needs a price" }
+      corrected_time = if layout.has_corrected_times {
+        decode<CorrectedTimeCell>(cells).corrected_time
+      } else {
+        none
+      }
+
+      :correct(price, has_excluded_code(cells, excluded_codes), corrected_time)
     }
     else => fail InvalidRow { reason: "action: must be blank, cancel or correct" }
   }
@@ -206,8 +216,8 @@ fn parse_auction_time(text: Str, day: Date) -> Timestamp? {
 
 fn is_written_on(time: Str, day: Date) -> Bool { time.starts_with("{day}") }
 
-fn decode<T: Csv + Owned>(cells: csv.LineReader, allow_missing: [Str] = []) -> T {
-  cells.decode<T>(csv.RecordOptions { allow_missing, trim_cells: true })
+fn decode<T: Csv + Owned>(cells: csv.LineReader) -> T {
+  cells.decode<T>(csv.RecordOptions { trim_cells: true })
 }
 
 // What `read_header` returns is passed to `handle` with each row, and is then returned.
