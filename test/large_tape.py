@@ -25,16 +25,25 @@ for turn in range(TRADES_EACH):
 rows += ["2027-01-07T16:10:00Z,,,98,cancel", "2027-01-07T16:20:00Z,100.01,@,97,correct"]
 
 os.mkdir("record")
-report = subprocess.check_output(
-    [os.environ["PROGRAM"], "--day", "2027-01-07", "--closes", "closes.csv", "--prints", "/dev/stdin"]
-    + ["--desks", "desks.json", "--record", "record", "--dry-run"],
-    input="instrument,time,price,condition,trade_id,action\n"
-    + "".join(f"{name},{row}\n" for row in rows for name in names),
-    text=True, timeout=40,
-)
 
-assert report.splitlines()[:2] == [
-    "Closing prices for 2027-01-07: 20,000 exceptions",
-    "Trades: 2000000, cancelled: 20000, corrected: 20000, excluded: 20000",
-]
-assert report.count("far_from_close  100.00     100.03      3  2027-01-07T15:59:37Z") == INSTRUMENTS
+
+def check(columns, rows, last_sale_time):
+    report = subprocess.check_output(
+        [os.environ["PROGRAM"], "--day", "2027-01-07", "--closes", "closes.csv", "--prints", "/dev/stdin"]
+        + ["--desks", "desks.json", "--record", "record", "--dry-run"],
+        input=f"{columns}\n" + "".join(f"{name},{row}\n" for row in rows for name in names),
+        text=True, timeout=40,
+    )
+    assert report.splitlines()[:2] == [
+        "Closing prices for 2027-01-07: 20,000 exceptions",
+        "Trades: 2000000, cancelled: 20000, corrected: 20000, excluded: 20000",
+    ]
+    assert report.count(f"far_from_close  100.00     100.03      3  {last_sale_time}") == INSTRUMENTS
+
+
+columns = "instrument,time,price,condition,trade_id,action"
+check(columns, rows, "2027-01-07T15:59:37Z")
+
+# The same again, with the winning correction giving its trade another time.
+moved = "2027-01-07T15:59:50Z"
+check(f"{columns},corrected_time", [f"{rows[0]},{moved}"] + [f"{row}," for row in rows[1:]], moved)
