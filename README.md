@@ -19,7 +19,7 @@ A run, dry or real, is refused if its files look incomplete:
 - the closes or the prints don't end with a line break (LF or CRLF);
 - the closes file has no rows; or
 - no print's date, as it's written, is the trading day. A cancelled or excluded trade counts here,
-  and an amendment doesn't.
+  and an amendment or its `corrected_time` doesn't.
 
 If you know that the files are right, `--accept-incomplete` waives these three checks, and nothing
 else. **They're only a guess.** A file that's cut between two rows still passes, and so does a wrong
@@ -41,10 +41,11 @@ The two CSV files have a header, and may have other columns too. Times are writt
 - **[Closes](example/closes.csv):** `instrument,close,tick_size,auction_time`. A blank `close` is a
   missing close, and then the other two may be blank as well.
 - **[Prints](example/prints.csv):** `instrument,time,price`, in any order, and optionally
-  `condition`, `trade_id` and `action`. An instrument's *last sale* is its latest trade from strictly
-  before its auction, whatever offsets the two are written in, that's neither cancelled nor excluded.
-  So the auction's own trade doesn't count, **unless it's stamped earlier than `auction_time`.** Then
-  it's still a last sale, and hides the true one, unless its condition is excluded.
+  `condition`, `trade_id`, `action` and `corrected_time`. An instrument's *last sale* is its latest
+  trade from strictly before its auction, whatever offsets the two are written in, that's neither
+  cancelled nor excluded. So the auction's own trade doesn't count, **unless it's stamped earlier than
+  `auction_time`.** Then it's still a last sale, and hides the true one, unless its condition is
+  excluded or its time is corrected.
 - **[Desks](example/desks.json):** each desk's `name`, `address`, `tolerance_ticks` and `rule`, and
   the firm's `sender`, `stale_after_seconds`, `unassigned_tolerance_ticks` and, optionally,
   `excluded_conditions`.
@@ -60,7 +61,7 @@ instruments with `in`, since hundreds of `or`s are slow.
 | `far_from_close` | The last sale is more ticks from the close than the desk's tolerance |
 | `missing_close` | The instrument's close is blank |
 | `stale_print` | The last sale is more than `stale_after_seconds` before the auction |
-| `no_last_sale` | The instrument is in the closes file, and each of its prints is excluded, or is at or after its auction |
+| `no_last_sale` | The instrument is in the closes file, and each of its prints is excluded, or is at or after its auction, as stamped or as corrected |
 | `only_in_closes` | The instrument has no prints |
 | `only_in_prints` | The instrument has prints, but isn't in the closes file |
 | `unmatched_amendment` | One or more of the instrument's amendments name a trade that isn't in the file |
@@ -86,11 +87,31 @@ anywhere.
 
 - A cancelled trade counts as never printed, whatever corrections it has. A cancel's price and
   condition aren't read.
-- A correction replaces the trade's price and its whole condition, but not its time. Of several, the
-  latest wins, and then the later row. So the last sale above is 100.05, at 15:59:00.
+- A correction replaces the trade's price and its whole condition, and its time only if it gives a
+  `corrected_time`. Of several, the latest by `time` wins, and then the later row. So the last sale
+  above is 100.05, at 15:59:00.
 - A file with an `action` column needs a `trade_id` column. A trade's ID may be blank, but two trades
   of one instrument can't share one. An amendment needs an ID, and a correction a price. Any of these
   mistakes, or another action, stops the run, even with `--accept-incomplete`.
+
+### Corrected times
+If a correction fills in `corrected_time`, its trade takes that time. It may be earlier or later, and
+on any day. It decides which trade is the last sale and whether that's stale, and it's the time that
+the report and the mail show. Here the last sale is 100.01, at 15:58:00:
+
+    instrument,time,price,trade_id,action,corrected_time
+    ACME,2027-01-07T15:58:00-05:00,100.01,1,,
+    ACME,2027-01-07T15:59:00-05:00,101.50,2,,
+    ACME,2027-01-07T16:10:00-05:00,101.50,2,correct,2027-01-07T10:59:00-05:00
+
+- **A trade that was stamped at or after its auction is never the last sale,** even if its corrected
+  time is before the auction. To make it count, edit its own `time`. Nor is a trade that's moved to the
+  auction's time or later, or one that's cancelled or excluded.
+- Only the winning correction counts. If its `corrected_time` is blank, the trade has its own time. For
+  ties, the trade keeps its own row.
+- The column isn't read on a trade's row or a cancel's, or in a file with no `action` column. A
+  correction's that can't be read stops the run, even if that correction doesn't win or has no trade,
+  and even with `--accept-incomplete`.
 
 **Memory.** With an `action` column, every trade is kept until the file ends. That takes about 130
 bytes for each trade, and as much again for each one that's amended. So 2 million trades need about
@@ -121,12 +142,13 @@ Proved, with where each proof stops:
   file. Reading the files' values, writing a price as text, and a row's last sale and ticks, are only
   tested.
 - **Conditions and amendments.** Given the trades, the amendments and which of them have a listed
-  code, a last sale is never a cancelled or excluded trade, or a price that was corrected away. It has
-  its trade's own time, and no eligible trade is later. An instrument counts as having traded exactly
-  when it has a trade that isn't cancelled, and as having an unmatched amendment exactly when it has
-  one. Matching the codes, passing each row on as what it is, which of two trades wins a tie in a file
-  with actions, the refusals, the report's counts, and that the rows' order doesn't change the whole
-  report, are only tested.
+  code, a last sale is never a cancelled or excluded trade, whatever time it's given, or a price that
+  was corrected away. It has the winning correction's `corrected_time`, or else its trade's own time.
+  Both times are before the auction, and no eligible trade ends up later. An instrument counts as
+  having traded exactly when it has a trade that isn't cancelled, and as having an unmatched amendment
+  exactly when it has one. Matching the codes, passing each row on as what it is, with its corrected
+  time, which of two trades wins a tie in a file with actions, the refusals, the report's counts, and
+  that the rows' order doesn't change the whole report, are only tested.
 - **Kinds.** Given the closes and the last sales, each of the seven kinds is found exactly when the
   table above says. A desk is owed a difference that its rule picks exactly when it's greater than
   the desk's tolerance. What a rule picks is only tested.
@@ -162,7 +184,7 @@ How the rest is tested:
 - The whole command is compared with a plain model, on generated evenings of up to six runs. Between
   runs the prices change, desks are added, renamed, readdressed and removed, and the power is cut.
   During them the relay may be down, defer, refuse or lose its reply, or the disk may be full. The
-  files may be cut off, empty or yesterday's, and may have conditions and amendments.
+  files may be cut off, empty or yesterday's, and may have conditions, amendments and corrected times.
 - Simulations kill a run, cut the power, fail the disk and lose replies partway through, and have
   runs overlap.
 - Scripts run the built program against a relay on a real socket. They try STARTTLS with a login and
