@@ -136,46 +136,47 @@ it, or else under **Unassigned** with the reason. Those are for the analyst to f
   corrected after the desk was mailed.
 
 ## What's proved, and what's tested
+The proofs about prices and exceptions start from the values that were read. **Getting those values
+from the files is only tested:** that each row is used, that its cells are read rightly, and that the
+result is passed on to the next step. So are the desks' settings, and what a rule picks.
+
 Proved, with where each proof stops:
 - **Closes.** No print or amendment changes an official close, and no print from the auction's time or
-  later becomes a last sale. The close in an exception's row is the one that was read from the closes
-  file. Reading the files' values, writing a price as text, and a row's last sale and ticks, are only
-  tested.
-- **Conditions and amendments.** Given the trades, the amendments and which of them have a listed
-  code, a last sale is never a cancelled or excluded trade, whatever time it's given, or a price that
-  was corrected away. It has the winning correction's `corrected_time`, or else its trade's own time.
-  Both times are before the auction, and no eligible trade ends up later. An instrument counts as
-  having traded exactly when it has a trade that isn't cancelled, and as having an unmatched amendment
-  exactly when it has one. Matching the codes, passing each row on as what it is, with its corrected
-  time, which of two trades wins a tie in a file with actions, the refusals, the report's counts, and
-  that the rows' order doesn't change the whole report, are only tested.
+  later becomes a last sale. An exception's row shows its instrument's official close. Writing a price
+  as text, and the row's other prices, ticks and times, are only tested.
+- **Conditions and amendments.** A last sale is never a cancelled or excluded trade, whatever time
+  it's given, or a price that was corrected away. Its time is the winning correction's
+  `corrected_time`, or else its own. Both times are before the auction, and it's the latest trade
+  that meets these rules. An instrument has traded exactly when it has a trade that isn't cancelled.
+  It has an unmatched amendment exactly when one names a trade that isn't there. Only tested: matching
+  the codes, ties between trades in a file with actions, the report's counts, and that the rows' order
+  doesn't change the report.
 - **Kinds.** Given the closes and the last sales, each of the seven kinds is found exactly when the
   table above says. A desk is owed a difference that its rule picks exactly when it's greater than
-  the desk's tolerance. What a rule picks is only tested.
-- **Mails.** A desk's mail is addressed to it alone, and its attachment reads back as one row for
-  each exception that it's owed, and no others. The subject and the summary table are only tested,
-  and so is that the mail arrives when the relay works, whichever other addresses it refuses.
-- **Nothing is lost.** Every desk has an outcome. An exception counts as received only if it was in
-  a mail that the relay took, or is in an earlier run's confirmed entry for the desk's present
-  address, or this is a dry run. The printed report has a row for every exception: under Assigned if
-  it was received, and otherwise under Unassigned. Laying out those rows, and the report's table of
-  desks, are only tested.
-- **Never twice, step by step.** The mail library is told to end a mail only once its entry has been
-  saved as a new file. An entry is confirmed only if the relay took the mail, and withdrawn only by
-  the run that saved it, if the library says that the relay lacks the mail. No mail is written for
-  a desk whose name was in the record when the run opened it, or whose address was, whatever its
-  capitals, unless two desks share that address. That these steps add up to "never twice" from one
-  run to the next is only tested, as are finding and reading the day's entries, and that the library
-  keeps its word.
-- **Bad input.** Nobody is mailed until all three files have been read, with no unreadable row passed
-  over. Exit code 2 means that nobody was mailed. A run that prints its report exits with 0 only if
-  all that each desk is owed counts as received. A dry run sends nothing and writes no entry.
-  Each CSV file is read to its very end: if it doesn't change meanwhile, the lines that go to the CSV
-  library, with their endings and any byte-order mark, add up to exactly what it holds.
-- **Incomplete files.** Without `--accept-incomplete`, nobody is mailed unless each line that was read
-  from the two CSV files ended with a line break, each file had a row, and some print's time began
-  with the trading day. That a line stops at its first line break, keeping a time's text, that an
-  amendment's date doesn't count, and that a complete file is accepted, are only tested.
+  the desk's tolerance. That no exception is listed twice is only tested.
+- **Mails.** A desk's mail is addressed to it alone. Its attachment has a row for each exception that
+  the desk is owed, and for no other. Only tested: the subject, the summary table, and that the mail
+  arrives when the relay works, whichever other addresses it refuses.
+- **Nothing is lost.** The report has a row for every exception: under Assigned if a desk got it, and
+  otherwise under Unassigned. A desk counts as having got it only if the relay took a mail with it, in
+  this run or, by the record, in an earlier one to the desk's present address. A dry run counts the
+  mails that it would send. Exit code 0, after a report, means that every desk got all that it's owed.
+  The report's layout, its table of desks, and the desks or reason beside each row are only tested.
+- **Never twice.** That no desk is mailed twice, from one run to the next, is only tested. So are
+  reading the record, and the mail library's own work. These steps toward it are proved:
+  - A mail is finished only after its entry has been saved in the record, as a new file.
+  - An entry is confirmed only if the relay took the mail. It's removed only by the run that saved it,
+    and only if the relay is known not to have the mail.
+  - A desk isn't mailed if the day's record has its name. Nor is it if the record has its address,
+    whatever the capitals, unless two desks share that address.
+- **Bad input.** Nobody is mailed until all three files have been read. Each CSV file is read to its
+  very end, so long as it doesn't change meanwhile. A line that isn't valid CSV stops the run, and so
+  does a value that's found to be unreadable. Exit code 2 means that nobody was mailed. A dry run sends
+  nothing and writes no entry. The other refusals, such as an instrument that's listed twice or an
+  unknown action, are only tested.
+- **Incomplete files.** Without `--accept-incomplete`, nobody is mailed unless both CSV files end with
+  a line break and have a row, and some print is dated on the trading day. Only tested: that an
+  amendment's date doesn't count, and that a complete file is accepted.
 
 The proofs don't show that a run finishes, or never panics. That a rule has an answer for each
 exception is checked at run time, as are the limits on the values in the files.
