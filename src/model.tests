@@ -620,19 +620,77 @@ fn shuffled_rows(evening: Evening, ranks: [u8; 7]) -> List<Int> {
   evening.rows().sorted_by(row => (ranks[minutes[row]], minutes[row]))
 }
 
+// Expects two dry runs to end alike, though the second has other CSV files, and returns how.
+fn same_ending(evening: Evening, closes: (Text, Text), prints: (Text, Text)) -> CommandResult {
+  files: [(Str, [u8])] = [("d", desks_file(evening)), ("r/README", "")]
+  command =
+    "--day 2027-01-07 --closes c --prints p --desks d --record r --dry-run --accept-incomplete"
+  var first = CommandResult {}
+  scenarios.run(main.main, autostart: false, files: files, () => {
+    write_file("c", closes.0)
+    write_file("p", prints.0)
+    first = run_command(command)
+    write_file("c", closes.1)
+    write_file("p", prints.1)
+    expect run_command(command) == first
+  })
+
+  first
+}
+
 test "apart from ties in time, the order of the rows never changes the report" (
   plain: Evening,
   moves: [(Print, Print); 3],
   ranks: [u8; 7],
 ) {
   evening = each(plain, with_moved_trades(plain, moves))
-  files: [(Str, [u8])] = [("c", closes_file(evening)), ("d", desks_file(evening)), ("r/README", "")]
-  command =
-    "--day 2027-01-07 --closes c --prints p --desks d --record r --dry-run --accept-incomplete"
-  scenarios.run(main.main, autostart: false, files: files, () => {
-    write_file("p", prints_file(evening, evening.rows()))
-    first = run_command(command)
-    write_file("p", prints_file(evening, shuffled_rows(evening, ranks)))
-    expect first.exit_code == 0 and run_command(command) == first
-  })
+  closes = closes_file(evening)
+  prints = prints_file(evening, evening.rows())
+  shuffled = prints_file(evening, shuffled_rows(evening, ranks))
+  expect same_ending(evening, (closes, closes), (prints, shuffled)).exit_code == 0
+}
+
+// Adds a last column, whose cells are blank.
+fn with_column(file: Str, name: Str) -> Text {
+  lines = file.lines()
+  "{lines[0]},{name}\n{lines[1..].map(line => "{line},\n").join("")}"
+}
+
+// Each column has a mask, with a bit for each of its letters that's to be a capital.
+fn with_capitals(file: Str, masks: [u16; 8]) -> Text {
+  (header, rows) = file.cut('\n')
+  var names = List<Text>()
+  for column, name in header.split(',').list() {
+    names.push(
+      List
+        .filled_by(name.size, at => {
+          letter = name[at..at + 1]
+          if ((masks[column] >> at) & 1) == 1 { letter.upper_ascii() } else { "{letter}" }
+        })
+        .join("")
+    )
+  }
+
+  "{names.join(",")}\n{rows else ""}"
+}
+
+// A last column for either file, which may repeat one that it has.
+type Extra = venue | close | price | action | corrected_time
+
+test "the capitals of a column's name never change the report, or whether there is one" (
+  plain: Evening,
+  moves: [(Print, Print); 3],
+  extra: Extra,
+  masks: [u16; 8],
+) {
+  evening = each(plain, with_moved_trades(plain, moves))
+  closes = with_column(closes_file(evening), extra.name)
+  prints = with_column(prints_file(evening, evening.rows()), extra.name)
+  run = same_ending(
+    evening,
+    (closes, with_capitals(closes, masks)),
+    (prints, with_capitals(prints, masks)),
+  )
+  if extra is :venue { expect run.exit_code == 0 }
+  if extra is :close | :price { expect run.exit_code == 2 }
 }
