@@ -15,6 +15,7 @@
 9. The last sale is never a cancelled or excluded trade, whatever time it's given, or a price that was corrected away.
 10. Apart from ties in time, the order of the rows never changes the report.
 11. No amendment changes a close, or makes a last sale of a trade printed at or after the auction.
+12. The capitals of a column's name never change the report.
 
 ## Other rules
 - A desk with no exceptions is mailed too, and told so.
@@ -40,7 +41,7 @@
 - If an instrument has no auction time, its last sale is its latest eligible print, and is never stale.
 - A tab or a line break counts as a space, both between a print's codes and in a listed code.
 - An empty `excluded_conditions` lists no code. With no listed code the `condition` column isn't read, and with no `action` column the `trade_id` and `corrected_time` columns aren't.
-- Column names and actions are in lower case. A column named `Action` is just another column, and an action of `Cancel` stops the run.
+- Actions are in lower case, so an action of `Cancel` stops the run.
 - Every amendment needs a time that can be read, even a cancel. It may be on any day, and even before its trade's time.
 - A `corrected_time` is only read on a correction's row. There it has to be blank or readable, even if the correction doesn't win or has no trade. It may be on any day, and even after the correction's own `time`.
 - Two trades with the same instrument and ID stop the run even if that ID is cancelled. Any number of trades may have a blank ID.

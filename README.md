@@ -36,8 +36,9 @@ The relay has to offer TLS, unless you pass `--no-tls`. If it needs a login, set
 | 3 | The report couldn't be printed. Run it again to see it |
 
 ## The files
-The two CSV files have a header, and may have other columns too. Times are written as in
-`2027-01-07T16:00:00-05:00`.
+The two CSV files have a header, and may have other columns too. Column names match whatever their
+ASCII capitals, so `Action` is `action`, and a header with both repeats a name, which stops the run.
+Times are written as in `2027-01-07T16:00:00-05:00`.
 - **[Closes](example/closes.csv):** `instrument,close,tick_size,auction_time`. A blank `close` is a
   missing close, and then the other two may be blank as well.
 - **[Prints](example/prints.csv):** `instrument,time,price`, in any order, and optionally

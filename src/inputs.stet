@@ -336,10 +336,12 @@ fn add_line(
   claim added == old added + line
   claim every csv.LineReader.add_line returned step { succeeds and step == result }
 
-  // The CSV reader gets the whole line, apart from its ending and a byte-order mark.
+  // The CSV reader gets the whole line, apart from its ending and a byte-order mark. Only the
+  // header is put in lower case.
+  spec cased = if (old rows).names.is_empty() { line.lower_ascii() } else { line }
   claim if succeeds {
     any csv.LineReader.add_line(_, text) returned step {
-      step == result and (is_line_of(text, line) or is_line_of("\u{feff}".bytes + text, line))
+      step == result and (is_line_of(text, cased) or is_line_of("\u{feff}".bytes + text, cased))
     }
   }
 
@@ -350,8 +352,11 @@ fn add_line(
   }
 
   // `rows` drops one byte-order mark, but a file that's been saved again may begin with two.
-  text = without_ending else line
-  rows.add_line(if number == 1 { text.strip_prefix("\u{feff}") else text } else { text })
+  marked = without_ending else line
+  text = if number == 1 { marked.strip_prefix("\u{feff}") else marked } else { marked }
+
+  // `rows` matches the columns' names exactly, both to find one and to refuse one that's repeated.
+  if rows.names.is_empty() { rows.add_line(text.lower_ascii()) } else { rows.add_line(text) }
 }
 
 spec fn is_line_of(text: [u8], line: [u8]) -> Bool {
