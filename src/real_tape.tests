@@ -384,12 +384,14 @@ test "an instrument with amendments of unknown trades gets one exception for the
   })
 }
 
-// The closes of the tests of corrected times.
-fn write_three_closes() {
-  rows =
-    ["ACME,100.00", "BOLT,25.50", "CORE,40.00"].map(row => "{row},0.01,2027-01-07T16:00:00-05:00\n")
+// Each word is an instrument and its close.
+fn write_priced_closes(closes: Str) {
+  rows = closes.words().map(close => "{close},0.01,2027-01-07T16:00:00-05:00\n")
   write_file("closes.csv", "instrument,close,tick_size,auction_time\n{rows.join("")}")
 }
+
+// The closes of the tests of corrected times.
+fn write_three_closes() { write_priced_closes("ACME,100.00 BOLT,25.50 CORE,40.00") }
 
 test "a corrected time decides which trade is the last sale" {
   with_tool(() => {
@@ -697,6 +699,87 @@ test "only a trade's own time shows that the file is the trading day's" {
 
       """
     expect reconcile(timed_header + moved_to_yesterday).exit_code == 0
+  })
+}
+
+test "a trade that's corrected to before its auction doesn't vanish" {
+  with_tool(() => {
+    write_closes("ACME")
+    write_desks()
+    rows = """
+      ACME,2027-01-07T15:58:00-05:00,100.00,@,1,,
+      ACME,2027-01-07T16:05:00-05:00,101.00,@,2,,
+      ACME,2027-01-07T16:10:00-05:00,101.00,@,2,correct,2027-01-07T15:59:00-05:00
+
+      """
+    expect reconcile(timed_header + rows).stdout.contains(
+      "\nACME        moved_before_auction  100.00     100.00      0  2027-01-07T20:58:00Z  equities\n"
+    )
+  })
+}
+
+test "an instrument with a trade that's moved to before its auction gets one exception for that" {
+  with_tool(() => {
+    write_priced_closes("ACME,100.00 BOLT,25.50 CORE,40.00 DUNE,10.00 ECHO,60.00")
+    desks = """
+      \{"name": "equities", "address": "equities@firm.example", "tolerance_ticks": 2,
+        "rule": "kind != 'moved_before_auction'"},
+      \{"name": "control", "address": "control@firm.example", "tolerance_ticks": 500,
+        "rule": "kind = 'moved_before_auction' and instrument != 'ECHO'"}
+      """
+    write_desks(`["I"]`, desks)
+    prints = """
+      instrument,time,price,condition,trade_id,action,corrected_time
+      ACME,2027-01-07T15:58:00-05:00,100.00,@,1,,
+      ACME,2027-01-07T16:05:00-05:00,101.00,@,2,,
+      ACME,2027-01-07T16:10:00-05:00,101.00,@,2,correct,2027-01-07T15:59:00-05:00
+      BOLT,2027-01-07T15:58:00-05:00,25.50,@,1,,
+      BOLT,2027-01-07T16:05:00-05:00,26.00,@,2,,
+      BOLT,2027-01-07T16:10:00-05:00,26.00,@,2,correct,2027-01-07T15:57:59-05:00
+      BOLT,2027-01-07T16:06:00-05:00,26.00,@,3,,
+      BOLT,2027-01-07T16:11:00-05:00,26.00,@,3,correct,2027-01-07T16:00:00-05:00
+      CORE,2027-01-07T16:00:00-05:00,40.00,@,1,,
+      CORE,2027-01-07T16:10:00-05:00,40.00,@,1,correct,2027-01-07T11:00:00-05:00
+      CORE,2027-01-07T16:01:00-05:00,40.20,@,2,,
+      CORE,2027-01-07T16:11:00-05:00,40.20,@,2,correct,2027-01-07T15:59:00-05:00
+      DUNE,2027-01-07T15:58:00-05:00,10.00,@,1,,
+      DUNE,2027-01-07T16:05:00-05:00,11.00,@,2,,
+      DUNE,2027-01-07T16:10:00-05:00,11.00,I,2,correct,2027-01-07T15:59:00-05:00
+      DUNE,2027-01-07T16:06:00-05:00,11.00,@,3,,
+      DUNE,2027-01-07T16:11:00-05:00,11.00,@,3,correct,2027-01-07T15:59:00-05:00
+      DUNE,2027-01-07T16:12:00-05:00,,,3,cancel,
+      ECHO,2027-01-07T16:10:00-05:00,60.00,@,2,correct,2027-01-07T15:58:00-05:00
+      ECHO,2027-01-07T16:05:00-05:00,60.00,@,2,,
+      ECHO,2027-01-07T15:58:00-05:00,60.05,@,1,,
+
+      """
+    expect reconcile(prints) == CommandResult {
+      stdout: """
+        Closing prices for 2027-01-07: 5 exceptions
+        Trades: 12, cancelled: 1, corrected: 7, excluded: 1
+
+        desk      exceptions  missed  mail
+        equities           2       0  would be sent, but this is a dry run
+        control            2       0  would be sent, but this is a dry run
+
+        Assigned: 4
+        instrument  kind                   close  last_sale  ticks  last_sale_time        desks
+        ACME        moved_before_auction  100.00     100.00      0  2027-01-07T20:58:00Z  control
+        CORE        no_last_sale           40.00                                          equities
+        CORE        moved_before_auction   40.00                                          control
+        ECHO        far_from_close         60.00      60.05      5  2027-01-07T20:58:00Z  equities
+
+        Unassigned: 1
+        instrument  kind                  close  last_sale  ticks  last_sale_time        why
+        ECHO        moved_before_auction  60.00      60.05      5  2027-01-07T20:58:00Z  no rule picks it
+
+        """,
+    }
+
+    // The mail counts the new kind, and a rerun finds its rows in the record.
+    expect reconcile(prints, "").exit_code == 0 and reconcile(prints, "").exit_code == 0
+    expect mails() is [_, control] and control.contains("Trade moved to before the auction      2")
+    expect mails()[1].contains("\nACME,moved_before_auction,100.00,100.00,0,2027-01-07T20:58:00Z,")
   })
 }
 
