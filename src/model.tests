@@ -241,6 +241,15 @@ fn flags_of(evening: Evening, name: Name) -> List<Flag> {
     kinds.push("unmatched_amendment")
   }
 
+  if auction is some(at) {
+    moved = prints
+      .filter(trade => not trade.is_excluded and trade.printed.instant() >= at)
+      .map(trade => trade.print.instant())
+    if moved.any(time => time < at and time >= (last_sale?.instant() else time)) {
+      kinds.push("moved_before_auction")
+    }
+  }
+
   kinds.map(kind => Flag {
     name,
     kind,
@@ -610,6 +619,31 @@ test "so do trades that are moved past each other and their auction" (
   moves: [(Print, Print); 3],
 ) {
   compare_runs(with_moved_trades(evening, moves), [plain_run])
+}
+
+// This doesn't rely on the model's idea of a last sale, or of which kinds are due.
+test "the last trade before the auction, by the venue's times, is the last sale or is reported" (
+  evening: Evening,
+  moves: [(Print, Print); 3],
+  auction: Minute,
+) {
+  // With the close missing, the report has a row that shows the last sale.
+  listings: [Listing; 3] = [:blank(auction), :absent, :absent]
+  moved = Evening { ..with_moved_trades(evening, moves), listings, desks: [none, none, none] }
+  latest = trades_of(moved)
+      .filter(trade => trade.print.name is :a and not trade.is_cancelled and not trade.is_excluded)
+      .map(trade => trade.print)
+      .filter(print => print.instant() < auction)
+      .sorted_by(print => print.instant())
+      .last()
+    else return
+  scenarios.run(main.main, autostart: false, files: [("r/README", "")], () => {
+    rows = observe(moved, :dry_run).unassigned
+    expect rows.any(row => row.starts_with("a moved_before_auction "))
+      or rows.any(
+        row => row.starts_with("a missing_close {price(latest.cents)} {latest.utc_time()}")
+      )
+  })
 }
 
 // Rows with the same minute stay in order, and the minutes are put in order of rank. A trade ties
