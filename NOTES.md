@@ -1,7 +1,7 @@
 # Notes
 
 ## Open questions about the spec
-- **May a `corrected_time` make a last sale of a trade that was stamped at or after its auction?** Say a trade is stamped 16:01, the auction is at 16:00, and a correction gives 15:59. The ticket that added the column says that the new time decides which trade is the last sale. But rules 1 and 11 forbid that here, and the ticket doesn't name them, so they're kept: the trade counts as corrected, and is still never the last sale. Such a row still has to be edited by hand. If the answer is yes, those two rules have to go by the corrected time, and so does `Tape.to_book`.
+None.
 
 ## Rules that must always hold
 1. A trade printed at or after its instrument's closing auction never replaces or changes the official close, and is never the last sale that's compared with it.
@@ -38,7 +38,8 @@
 - Of two prints with the same time, the later row is the last sale. A corrected trade keeps its own row, even if it's given another time.
 - A trade takes the `corrected_time` of its winning correction, which is the latest by `time`, and then the later row. If that one's is blank, the trade has its own time, whatever another correction gave.
 - A trade can only be the last sale if both its own time and any `corrected_time` that it takes are before its auction.
-- If an instrument has no auction time, its last sale is its latest eligible print, and is never stale.
+- A moved trade that ties in time with the last sale raises `moved_before_auction`, whichever row is later, and whatever its price.
+- If an instrument has no auction time, its last sale is its latest eligible print, and is never stale. Nor is `moved_before_auction` raised for it.
 - A tab or a line break counts as a space, both between a print's codes and in a listed code.
 - An empty `excluded_conditions` lists no code. With no listed code the `condition` column isn't read, and with no `action` column the `trade_id` and `corrected_time` columns aren't.
 - Actions are in lower case, so an action of `Cancel` stops the run.

@@ -66,8 +66,10 @@ instruments with `in`, since hundreds of `or`s are slow.
 | `only_in_closes` | The instrument has no prints |
 | `only_in_prints` | The instrument has prints, but isn't in the closes file |
 | `unmatched_amendment` | One or more of the instrument's amendments name a trade that isn't in the file |
+| `moved_before_auction` | A trade that's neither cancelled nor excluded was stamped at or after its auction, and takes a corrected time that's before it, and no earlier than any last sale's |
 
-Neither a cancelled trade nor an amendment counts as a print in this table.
+Neither a cancelled trade nor an amendment counts as a print in this table. An instrument's exceptions
+are listed in this order, each kind once, and a tolerance applies only to the first.
 
 ### Conditions
 `excluded_conditions` is a list of codes, such as `["I", "Z"]`. A code can't be blank or hold a space.
@@ -106,8 +108,11 @@ the report and the mail show. Here the last sale is 100.01, at 15:58:00:
     ACME,2027-01-07T16:10:00-05:00,101.50,2,correct,2027-01-07T10:59:00-05:00
 
 - **A trade that was stamped at or after its auction is never the last sale,** even if its corrected
-  time is before the auction. To make it count, edit its own `time`. Nor is a trade that's moved to the
-  auction's time or later, or one that's cancelled or excluded.
+  time is before the auction. If that time is no earlier than the last sale's, or there's no last sale,
+  `moved_before_auction` is raised. Its row shows the last sale, and not the moved trade. To make the
+  trade count, edit its own `time`.
+- Nor is a trade the last sale if it's moved to the auction's time or later, or is cancelled or
+  excluded.
 - Only the winning correction counts. If its `corrected_time` is blank, the trade has its own time. For
   ties, the trade keeps its own row.
 - The column isn't read on a trade's row or a cancel's, or in a file with no `action` column. A
@@ -149,12 +154,14 @@ Proved, with where each proof stops:
   it's given, or a price that was corrected away. Its time is the winning correction's
   `corrected_time`, or else its own. Both times are before the auction, and it's the latest trade
   that meets these rules. An instrument has traded exactly when it has a trade that isn't cancelled.
-  It has an unmatched amendment exactly when one names a trade that isn't there. Only tested: matching
-  the codes, ties between trades in a file with actions, the report's counts, and that the rows' order
-  doesn't change the report.
-- **Kinds.** Given the closes and the last sales, each of the seven kinds is found exactly when the
-  table above says. A desk is owed a difference that its rule picks exactly when it's greater than
-  the desk's tolerance. That no exception is listed twice is only tested.
+  It has an unmatched amendment exactly when one names a trade that isn't there. Its latest trade that
+  was moved to before the auction, and is neither cancelled nor excluded, is found. Only tested:
+  matching the codes, ties between trades in a file with actions, the report's counts, and that the
+  rows' order doesn't change the report.
+- **Kinds.** Given the closes, the last sales and the moved trades, each of the eight kinds is found
+  exactly when the table above says. A desk is owed a difference that its rule picks exactly when it's
+  greater than the desk's tolerance. That no exception is listed twice, and their order, are only
+  tested.
 - **Mails.** A desk's mail is addressed to it alone. Its attachment has a row for each exception that
   the desk is owed, and for no other. Only tested: the subject, the summary table, and that the mail
   arrives when the relay works, whichever other addresses it refuses.

@@ -15,12 +15,14 @@ pub data Print { sale: Sale, is_excluded: Bool }
 
 // Each of these is by instrument. `printed_ineligible` has those with a print that can't be a last
 // sale, because it's excluded, or is at or after their auction. `unmatched` has those with an
-// amendment of a trade that isn't in the file.
+// amendment of a trade that isn't in the file. `last_moved` has the latest trade that was printed
+// at or after its auction and corrected to before it, which can't be a last sale.
 pub type Book {
   pub readonly closes: Map<Text, Close>,
   pub readonly last_sales: Map<Text, Sale> = Map(),
   pub readonly printed_ineligible: Set<Text> = Set(),
   pub readonly unmatched: Set<Text> = Set(),
+  pub readonly last_moved: Map<Text, Sale> = Map(),
 }
   // No print ever replaces or changes a close.
   claim every method { identical(@closes, old @closes) }
@@ -33,6 +35,7 @@ pub type Book {
 pub fn Book.new(take closes: Map<Text, Close>) -> Book {
   claim identical(result.closes, old closes) and result.last_sales.is_empty()
   claim result.printed_ineligible.is_empty() and result.unmatched.is_empty()
+  claim result.last_moved.is_empty()
 
   Book { closes }
 }
@@ -55,7 +58,7 @@ pub fn Book.add_print(edit self, instrument: Str, print: Print) {
       == ((old @printed_ineligible).has(other) or (is_ineligible and other == instrument))
   }
 
-  claim @unmatched == old @unmatched
+  claim @unmatched == old @unmatched and identical(@last_moved, old @last_moved)
 
   if print.is_excluded or @is_at_or_after_auction(instrument, print.sale.at) {
     @printed_ineligible.add(instrument)
@@ -64,6 +67,21 @@ pub fn Book.add_print(edit self, instrument: Str, print: Print) {
 
   edit last = @last_sales.get_or_insert(instrument, print.sale)
   if print.sale.at >= last.at { last = print.sale }
+}
+
+// Moved trades may come in any order too, and none of them changes the last sale.
+pub fn Book.add_moved_trade(edit self, instrument: Str, sale: Sale) {
+  spec was = (old @last_moved).get(instrument)
+  claim @last_moved.get(instrument)
+    == if was is some(last) and sale.at < last.at { was } else { sale }
+  claim every other: Text {
+    if other != instrument { @last_moved.get(other) == (old @last_moved).get(other) }
+  }
+
+  claim identical(self, Book { ..old self, last_moved: @last_moved })
+
+  edit last = @last_moved.get_or_insert(instrument, sale)
+  if sale.at >= last.at { last = sale }
 }
 
 // An amendment isn't a print, so this doesn't show that its instrument traded.

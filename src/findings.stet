@@ -4,14 +4,15 @@ import time { Timestamp }
 import ./book { Book, Official, Sale }
 import ./prices { Tolerance }
 
-pub table Kind        | title: Str {
-  far_from_close      | "Last sale far from the close"
-  missing_close       | "Missing close"
-  stale_print         | "Stale last sale"
-  no_last_sale        | "No eligible print before the auction"
-  only_in_closes      | "Only in the closes file"
-  only_in_prints      | "Only in the prints file"
-  unmatched_amendment | "Amendment of an unknown trade"
+pub table Kind         | title: Str {
+  far_from_close       | "Last sale far from the close"
+  missing_close        | "Missing close"
+  stale_print          | "Stale last sale"
+  no_last_sale         | "No eligible print before the auction"
+  only_in_closes       | "Only in the closes file"
+  only_in_prints       | "Only in the prints file"
+  unmatched_amendment  | "Amendment of an unknown trade"
+  moved_before_auction | "Trade moved to before the auction"
 }
 
 pub data Finding {
@@ -118,6 +119,9 @@ spec fn is_due(kind: Kind, book: Book, instrument: Str, stale_after: StaleAfter)
     :only_in_closes => is_listed and not has_prints
     :only_in_prints => has_prints and not is_listed
     :unmatched_amendment => book.unmatched.has(instrument)
+    :moved_before_auction => is_listed
+      and book.last_moved.get(instrument) is some(moved)
+      and not (book.last_sales.get(instrument) is some(sale) and moved.at < sale.at)
   }
 }
 
@@ -165,6 +169,9 @@ fn applies(kind: Kind, book: Book, instrument: Str, stale_after: StaleAfter) -> 
     :only_in_closes => close is not none and not has_prints
     :only_in_prints => close is none and has_prints
     :unmatched_amendment => book.unmatched.has(instrument)
+    :moved_before_auction => close is not none
+      and book.last_moved.get(instrument) is some(moved)
+      and moved.at >= (last_sale?.at else moved.at)
   }
 }
 

@@ -592,16 +592,18 @@ test "a trade that was printed at or after the auction isn't the last sale, what
       """
     expect reconcile(timed_header + rows) == CommandResult {
       stdout: """
-        Closing prices for 2027-01-07: 2 exceptions
+        Closing prices for 2027-01-07: 4 exceptions
         Trades: 3, cancelled: 0, corrected: 2, excluded: 0
 
         desk      exceptions  missed  mail
-        equities           2       0  would be sent, but this is a dry run
+        equities           4       0  would be sent, but this is a dry run
 
-        Assigned: 2
-        instrument  kind             close  last_sale  ticks  last_sale_time        desks
-        ACME        far_from_close  100.00     100.03      3  2027-01-07T20:58:00Z  equities
-        BOLT        no_last_sale    100.00                                          equities
+        Assigned: 4
+        instrument  kind                   close  last_sale  ticks  last_sale_time        desks
+        ACME        far_from_close        100.00     100.03      3  2027-01-07T20:58:00Z  equities
+        ACME        moved_before_auction  100.00     100.03      3  2027-01-07T20:58:00Z  equities
+        BOLT        no_last_sale          100.00                                          equities
+        BOLT        moved_before_auction  100.00                                          equities
 
         Unassigned: none
 

@@ -165,6 +165,27 @@ pub fn Tape.to_book(self, take closes: Map<Text, Close>) -> Book {
     }
   }
 
+  // A moved trade is one that stands before the auction, though it was printed at or after it. The
+  // book has each instrument's latest.
+  claim every instrument, sale in result.last_moved {
+    any key, print in @trades {
+      key.instrument == instrument
+        and is_late(result, instrument, print.sale)
+        and not is_late(result, instrument, sale)
+        and @stands_at(key, print, sale)
+    }
+  }
+
+  claim every key, print in @trades {
+    every sale: Sale {
+      if @stands_at(key, print, sale)
+          and is_late(result, key.instrument, print.sale)
+          and not is_late(result, key.instrument, sale) {
+        result.last_moved.get(key.instrument) is some(last) and last.at >= sale.at
+      }
+    }
+  }
+
   // An instrument has traded exactly if it has a trade that wasn't cancelled.
   claim every instrument: Text {
     (result.last_sales.has(instrument) or result.printed_ineligible.has(instrument))
@@ -185,6 +206,11 @@ pub fn Tape.to_book(self, take closes: Map<Text, Close>) -> Book {
     stays_late = standing.sale.at < print.sale.at
       and book.is_at_or_after_auction(key.instrument, print.sale.at)
     book.add_print(key.instrument, if stays_late { print } else { standing })
+    if stays_late
+        and not standing.is_excluded
+        and not book.is_at_or_after_auction(key.instrument, standing.sale.at) {
+      book.add_moved_trade(key.instrument, standing.sale)
+    }
   }
 
   for key, _ in @amendments {
