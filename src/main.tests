@@ -388,3 +388,37 @@ test "a mistake in the prints file stops the run" {
     }
   })
 }
+
+const unclosed = "a quote is never closed on its line, and a row can't run over several"
+
+test "two ditto marks don't swallow the rows between them" {
+  with_tool(() => {
+    options = each("", "--accept-incomplete", "--dry-run")
+    ditto_prints = """
+      instrument,time,price,venue
+      ACME,2027-01-07T15:56:00-05:00,100.00,X
+      ACME,2027-01-07T15:57:00-05:00,100.00,"
+      ACME,2027-01-07T15:58:00-05:00,100.50,X
+      ACME,2027-01-07T15:59:00-05:00,101.00,"
+
+      """
+    expect_refused("prints.csv", ditto_prints, "line 3: {unclosed}", options)
+
+    ditto_closes = """
+      instrument,close,tick_size,auction_time,note
+      ACME,100.00,0.01,2027-01-07T16:00:00-05:00,"
+      BOLT,,,,"
+
+      """
+    expect_refused("closes.csv", ditto_closes, "line 2: {unclosed}", options)
+  })
+}
+
+test "a header that runs over two lines stops the run" {
+  with_tool(() => {
+    (file, text) = each(("closes.csv", closes), ("prints.csv", prints))
+    (header, rows) = text.cut('\n')
+    wrapped = "\n{header},\"a\nnote\"\n{(rows else "").replace("\n", ",\n")}"
+    expect_refused(file, wrapped, "line 2: {unclosed}", each("", "--accept-incomplete"))
+  })
+}
