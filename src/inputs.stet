@@ -239,6 +239,9 @@ fn each_row<Layout: Plain>(
       and last csv.LineReader.is_mid_row returned false
   }
 
+  // No line is taken for the rest of the one above it.
+  claim if succeeds { every add_line(rows) returned _ { not rows.is_mid_row() } }
+
   claim before add_line(_, _, _, _, accepts) { accepts == accept_incomplete }
   claim if succeeds and not accept_incomplete { csv.LineReader.add_line returned :row }
 
