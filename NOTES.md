@@ -16,6 +16,7 @@ None.
 10. Apart from ties in time, the order of the rows never changes the report.
 11. No amendment changes a close, or makes a last sale of a trade printed at or after the auction.
 12. The capitals of a column's name never change the report.
+13. Each line of a CSV file that has anything on it is its own row, or the run is refused.
 
 ## Other rules
 - A desk with no exceptions is mailed too, and told so.
@@ -30,6 +31,7 @@ None.
 - The run tries no more desks once the relay is down, refuses the login, asks for one before any address is named, or answers an address with 421 (closing down). Any other refusal is one desk's trouble alone. That includes a login that's wanted for its address or for its mail, and a 421 for the sender or for the mail itself.
 - A run waits while another is using the record folder. A damaged entry for the day stops the run.
 - One bad row stops the run, and so does an instrument that's listed twice in the closes file. So does a file with no header, even with `--accept-incomplete`.
+- A CR with no LF after it doesn't end a line. Inside quotes it's part of its cell, and elsewhere it stops the run.
 - A last line with no line break is reported as cut off, whatever else is wrong with it.
 - Each auction's date, as it's written, has to be the trading day. A print may be from any day, so long as one is dated on the trading day. That one may be for any instrument, before or after its auction, and even cancelled or excluded. A trade counts by its own `time`, and not by a `corrected_time`. An amendment doesn't count.
 - Instruments and trade IDs match exactly, apart from spaces around them. In a rule, `starts_with`, `contains` and `like` ignore the case of ASCII letters, and the other tests don't.
@@ -40,7 +42,7 @@ None.
 - A trade can only be the last sale if both its own time and any `corrected_time` that it takes are before its auction.
 - A moved trade that ties in time with the last sale raises `moved_before_auction`, whichever row is later, and whatever its price.
 - If an instrument has no auction time, its last sale is its latest eligible print, and is never stale. Nor is `moved_before_auction` raised for it.
-- A tab or a line break counts as a space, both between a print's codes and in a listed code.
+- A tab or a CR counts as a space, both between a print's codes and in a listed code. So does an LF in a listed code.
 - An empty `excluded_conditions` lists no code. With no listed code the `condition` column isn't read, and with no `action` column the `trade_id` and `corrected_time` columns aren't.
 - Actions are in lower case, so an action of `Cancel` stops the run.
 - Every amendment needs a time that can be read, even a cancel. It may be on any day, and even before its trade's time.

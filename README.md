@@ -38,7 +38,9 @@ The relay has to offer TLS, unless you pass `--no-tls`. If it needs a login, set
 ## The files
 The two CSV files have a header, and may have other columns too. Column names match whatever their
 ASCII capitals, so `Action` is `action`, and a header with both repeats a name, which stops the run.
-Times are written as in `2027-01-07T16:00:00-05:00`.
+**Each row, and the header, has to fit on one line.** A quoted cell may hold commas and doubled quotes,
+but no line break. A quote that's still open at the end of its line stops the run, even with
+`--accept-incomplete`. Times are written as in `2027-01-07T16:00:00-05:00`.
 - **[Closes](example/closes.csv):** `instrument,close,tick_size,auction_time`. A blank `close` is a
   missing close, and then the other two may be blank as well.
 - **[Prints](example/prints.csv):** `instrument,time,price`, in any order, and optionally
@@ -179,9 +181,10 @@ Proved, with where each proof stops:
     whatever the capitals, unless two desks share that address.
 - **Bad input.** Nobody is mailed until all three files have been read. Each CSV file is read to its
   very end, so long as it doesn't change meanwhile. A line that isn't valid CSV stops the run, and so
-  does a value that's found to be unreadable. Exit code 2 means that nobody was mailed. A dry run sends
-  nothing and writes no entry. The other refusals, such as an instrument that's listed twice or an
-  unknown action, are only tested.
+  does one that ends inside quotes, or a value that's found to be unreadable. Exit code 2 means that
+  nobody was mailed. A dry run sends nothing and writes no entry. The other refusals, such as an
+  instrument that's listed twice, a repeated column or an unknown action, are only tested. So is that
+  the capitals of a column's name never change the report.
 - **Incomplete files.** Without `--accept-incomplete`, nobody is mailed unless both CSV files end with
   a line break and have a row, and some print is dated on the trading day. Only tested: that an
   amendment's date doesn't count, and that a complete file is accepted.

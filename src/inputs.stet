@@ -234,13 +234,12 @@ fn each_row<Layout: Plain>(
   }
 
   // No row that can't be read is passed over.
-  claim if succeeds {
-    csv.LineReader.add_line never returned :invalid(_)
-      and last csv.LineReader.is_mid_row returned false
-  }
+  claim if succeeds { csv.LineReader.add_line never returned :invalid(_) }
 
   // No line is taken for the rest of the one above it.
-  claim if succeeds { every add_line(rows) returned _ { not rows.is_mid_row() } }
+  claim if succeeds {
+    every add_line(rows) returned _ { not rows.is_mid_row() }
+  }
 
   claim before add_line(_, _, _, _, accepts) { accepts == accept_incomplete }
   claim if succeeds and not accept_incomplete { csv.LineReader.add_line returned :row }
@@ -280,10 +279,13 @@ fn each_row<Layout: Plain>(
       }
       :invalid(kind) => fail Invalid { message: "line {rows.error_line()}: {kind.message()}" }
     }
-  }
 
-  if rows.is_mid_row() {
-    fail Invalid { message: "line {rows.line}: a quote is never closed" }
+    // CSV allows a line break in quotes, but then two stray quotes would swallow the rows between.
+    if rows.is_mid_row() {
+      fail Invalid {
+        message: "line {number}: a quote is never closed on its line, and a row can't run over several",
+      }
+    }
   }
 
   if not has_rows and not accept_incomplete { fail incomplete("the file has no rows") }

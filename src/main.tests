@@ -317,11 +317,13 @@ test "a spreadsheet's file reads the same" {
   with_tool(() => {
     expected = reconcile()
     for desk in desk_names { remove_file("record/2027-01-07.{desk}.json") }
-    with_note = prints.replace(",", " , ").replace("\n", ",\"a\nnote\"\r\n\r\n")
+    with_note = prints.replace(",", " , ").replace("\n", ",\"a \"\"note\"\", quoted\"\r\n\r\n")
     write_file("prints.csv", "\u{feff}".repeat(each(1, 2)) + with_note)
     expect reconcile() == expected
   })
 }
+
+const unclosed = "a quote is never closed on its line, and a row can't run over several"
 
 // Expects the command to stop with this message when the file has this text.
 fn expect_refused(file: Str, text: Str, message: Str, options: Str) {
@@ -364,7 +366,7 @@ test "a mistake in the prints file stops the run" {
       options,
     )
     for (row, message) in [
-      ("\"ACME,2027-01-07T15:00:00Z,1", "line 8: a quote is never closed"),
+      ("\"ACME,2027-01-07T15:00:00Z,1", "line 8: {unclosed}"),
       ("ACME,2027-01-07T15:", "line 8: a row has a different number of cells than the header"),
       (",2027-01-07T15:00:00Z,1", "line 8: instrument: can't be blank"),
       (
@@ -388,8 +390,6 @@ test "a mistake in the prints file stops the run" {
     }
   })
 }
-
-const unclosed = "a quote is never closed on its line, and a row can't run over several"
 
 test "two ditto marks don't swallow the rows between them" {
   with_tool(() => {
