@@ -202,6 +202,79 @@ test "a desk that takes another's name hasn't got that desk's mail" {
   })
 }
 
+test "two desks that were mailed at each other's address haven't got their exceptions" {
+  with_tool(() => {
+    write_file(
+      "closes.csv",
+      """
+        instrument,close,tick_size,auction_time
+        ACME,100.00,0.01,2027-01-07T16:00:00-05:00
+        OIL,50.00,0.01,2027-01-07T16:00:00-05:00
+
+        """,
+    )
+    write_file(
+      "prints.csv",
+      """
+        instrument,time,price
+        ACME,2027-01-07T15:59:00-05:00,101.00
+        OIL,2027-01-07T15:59:00-05:00,51.00
+
+        """,
+    )
+    write_file(
+      "record/2027-01-07.eq.json",
+      `{"desk":"eq","address":"oil@firm.example","at":"2027-01-07T22:00:00Z","is_confirmed":true,`
+        + `"rows":[["ACME","far_from_close","100.00","101.00","100","2027-01-07T20:59:00Z"]]}`,
+    )
+    write_file(
+      "record/2027-01-07.oil.json",
+      `{"desk":"oil","address":"eq@firm.example","at":"2027-01-07T22:00:01Z","is_confirmed":true,`
+        + `"rows":[["OIL","far_from_close","50.00","51.00","100","2027-01-07T20:59:00Z"]]}`,
+    )
+    write_file(
+      "desks.json",
+      """
+        \{"sender": "closes@firm.example", "stale_after_seconds": 900, "desks": [
+          \{"name": "eq2", "address": "eq@firm.example", "tolerance_ticks": 2,
+            "rule": "instrument = 'ACME'"},
+          \{"name": "oil2", "address": "oil@firm.example", "tolerance_ticks": 2,
+            "rule": "instrument = 'OIL'"}]}
+        """,
+    )
+    run = reconcile(options: each("", "--dry-run"))
+    expect run.exit_code == 1 and Checkpoint {}.outgoing_calls("MAIL").is_empty()
+    expect run.stdout == """
+      Closing prices for 2027-01-07: 2 exceptions
+
+      desk  exceptions  missed  mail
+      eq2            1       1  already sent at 2027-01-07T22:00:01.000Z
+      oil2           1       1  already sent at 2027-01-07T22:00:00.000Z
+
+      Assigned: none
+
+      Unassigned: 2
+      instrument  kind             close  last_sale  ticks  last_sale_time        why
+      ACME        far_from_close  100.00     101.00    100  2027-01-07T20:59:00Z  hasn't reached eq2
+      OIL         far_from_close   50.00      51.00    100  2027-01-07T20:59:00Z  hasn't reached oil2
+
+      """
+  })
+}
+
+test "a desk isn't credited with a difference that's now within its tolerance" {
+  with_tool(() => {
+    _ = reconcile()
+    strict = `{"name": "strict", "address": "strict@firm.example", "tolerance_ticks": 2,`
+      + `"rule": "instrument = 'ACME'"},`
+    loosened = desks_file.replace(`"tolerance_ticks": 2`, `"tolerance_ticks": 3`)
+    write_file("desks.json", loosened.replace(`"desks": [`, `"desks": [` + strict))
+    set_peer("relay", :down)
+    expect unassigned_section(reconcile()).lines()[2].words().list().join(" ")
+      == "ACME far_from_close 100.00 100.03 3 2027-01-07T20:59:58Z hasn't reached strict"
+  })
+}
+
 test "a mail that the relay didn't take is sent by the next run" {
   with_tool(() => {
     set_peer("relay", each(:down, :status(451), :status(550)))
