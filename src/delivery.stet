@@ -102,9 +102,9 @@ pub fn mail_desks(
   outcomes
 }
 
-// An exception counts as received only if it was in a mail that the relay took for the desk's own
-// address. A desk with no entry goes untried only in a dry run, or once the relay has proved
-// unusable.
+// An exception counts as received only if the desk is owed it, and it was in a mail that the relay
+// took for the desk's own address. A desk with no entry goes untried only in a dry run, or once the
+// relay has proved unusable.
 spec fn is_truthful(outcome: Outcome, desk: Desk, earlier: Entry?, is_dry_run: Bool) -> Bool {
   got = outcome.received.exceptions
   got_what_is_owed = got == Set.of(outcome.owed)
@@ -114,7 +114,7 @@ spec fn is_truthful(outcome: Outcome, desk: Desk, earlier: Entry?, is_dry_run: B
     :sent_earlier(_) => earlier is some(entry)
       and entry.is_confirmed
       and record.went_to(entry, desk)
-      and every finding in got { entry.rows.has(finding.cells()) }
+      and every finding in got { outcome.owed.has(finding) and entry.rows.has(finding.cells()) }
     :readdressed(_) => got.is_empty() and earlier is some(entry) and not record.went_to(entry, desk)
     :not_sent(_) => got.is_empty() and was_tried(desk, outcome)
     :unconfirmed(_) => got.is_empty() and (earlier is not none or was_tried(desk, outcome))

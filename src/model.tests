@@ -344,7 +344,7 @@ fn predict(evening: Evening, conditions: Conditions, edit mailed: [Mailed?; 3]) 
         status = "READDRESSED"
       } else if mail.is_confirmed {
         status = "already"
-        got = mail.rows
+        got = mail.rows.filter(row => owed.has(row))
       } else {
         status = "UNCONFIRMED"
       }
@@ -529,13 +529,17 @@ fn shares_a_mailbox(evening: Evening) -> Bool {
   Mailbox.all.any(mailbox => evening.desks.count(desk => desk?.mailbox == mailbox) > 1)
 }
 
+fn mails_to(desk: Desk) -> List<scenarios.OutgoingCall> {
+  Checkpoint {}.outgoing_calls("MAIL")
+    .filter(mail => recipient(mail).equals_no_case_ascii(address(desk)))
+}
+
 // Checks the report against what the relay has taken for each desk's mailbox, without relying on
 // the model's idea of which desk is which.
 fn expect_credit_only_for_real_mail(evening: Evening, seen: Seen) {
   for slot, occupant in evening.desks {
     desk = occupant else continue
-    mails = Checkpoint {}.outgoing_calls("MAIL")
-      .filter(mail => recipient(mail).equals_no_case_ascii(address(desk)))
+    mails = mails_to(desk)
     got = mails.flat_map(mail => attached_rows(mail.body))
     for line in seen.assigned.filter(line => line.contains(" d{slot}")) {
       expect got.any(row => line.starts_with("{row} "))
@@ -544,6 +548,19 @@ fn expect_credit_only_for_real_mail(evening: Evening, seen: Seen) {
     if seen.exit_code == 0 {
       expect not mails.is_empty() and owed_rows(evening, desk).all(row => got.has(row))
     }
+  }
+}
+
+// An exception that hasn't reached the mailbox of any desk that should have it has to be listed.
+fn expect_the_rest_unassigned(evening: Evening, seen: Seen) {
+  desks = evening.desks.filter_map(desk => desk)
+  reached = desks.flat_map(desk => {
+    owed = owed_rows(evening, desk)
+    mails_to(desk).flat_map(mail => attached_rows(mail.body)).filter(row => owed.has(row))
+  })
+
+  for row in desks.flat_map(desk => owed_rows(evening, desk)) {
+    expect reached.has(row) or seen.unassigned.any(line => line.starts_with("{row} hasn't reached"))
   }
 }
 
@@ -556,7 +573,10 @@ fn compare_runs(first: Evening, runs: [Run]) {
       has_shared = has_shared or shares_a_mailbox(evening)
       seen = observe(evening, run.conditions)
       expect seen == predict(evening, run.conditions, edit mailed)
-      if run.conditions is not :dry_run { expect_credit_only_for_real_mail(evening, seen) }
+      if run.conditions is not :dry_run {
+        expect_credit_only_for_real_mail(evening, seen)
+        expect_the_rest_unassigned(evening, seen)
+      }
     }
 
     // These don't rely on the model's idea of which desk is which.
