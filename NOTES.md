@@ -6,7 +6,7 @@ None.
 ## Rules that must always hold
 1. A trade printed at or after its instrument's closing auction never replaces or changes the official close, and is never the last sale that's compared with it.
 2. A desk is told of a difference that its rule picks exactly when the difference, in whole ticks and in either direction, is greater than that desk's tolerance.
-3. Every exception reaches at least one desk, or appears in the unassigned section. A mail has only reached a desk if it went to the address that the desk has now.
+3. An exception that hasn't reached any desk that should have it appears in the unassigned section. It has only reached a desk if its mail went to the address that the desk has now, and the desk's rule and tolerance, as they are now, call for it.
 4. No desk is mailed twice for a trading day, whatever failed and however many runs there are.
 5. A desk gets only the exceptions that its rule picks.
 6. Nobody is mailed on the strength of a file that couldn't be read in full.
@@ -23,10 +23,11 @@ None.
 - A desk has one address. Use a mailing list for several people.
 - A desk's name is lower-case letters, digits, `-` and `_`. The record knows a desk by its name, or by its address, whatever its capitals, unless the desk that was mailed there is still in the desks file with the same name and address.
 - A desk whose address is changed after it was mailed isn't mailed again that day. It counts as having got nothing, since the old address may have been wrong.
-- If a mailed desk's name and its address now belong to two different desks, neither is mailed again that day. Only the one with the address counts as having that mail.
-- A desk whose name and address have both changed is a new desk, even if they changed in separate runs. So it's mailed again, at its new address.
+- If a mailed desk's name and its address now belong to two different desks, neither is mailed again that day. Only the one with the address counts as having that mail, and only for the exceptions that it's owed.
+- A desk whose name and address have both changed, even in separate runs, is mailed again, at its new address, only if the record knows neither of them. If it knows the address, as when two desks' addresses were swapped, the desk is taken for the one that was mailed there, and nothing is sent.
 - If two desks share an address, and the one that was mailed is renamed or removed, the other is taken for it, and gets no mail that day if it has none yet. What it's owed and wasn't in that mail is counted as missed.
 - If a run can't tell whether the relay took a mail, the desk isn't mailed again. Its exceptions that no other desk got are listed as unassigned.
+- If a desk's rule or tolerance is changed after it was mailed, it isn't mailed again. What it was sent and is no longer owed is treated as if it had never been sent.
 - If the files are corrected after a desk was mailed, it isn't mailed again. The new or changed exceptions that reach no other desk are listed as unassigned.
 - The run tries no more desks once the relay is down, refuses the login, asks for one before any address is named, or answers an address with 421 (closing down). Any other refusal is one desk's trouble alone. That includes a login that's wanted for its address or for its mail, and a 421 for the sender or for the mail itself.
 - A run waits while another is using the record folder. A damaged entry for the day stops the run.

@@ -128,7 +128,8 @@ column no print is kept, even if codes are listed.
 
 ## The report
 It shows what became of each desk's mail, and then each exception, under **Assigned** if a desk got
-it, or else under **Unassigned** with the reason. Those are for the analyst to follow up.
+it, or else under **Unassigned** with the reason. Those are for the analyst to follow up. A desk only
+counts as having got an exception that its rule and tolerance, as they are now, call for.
 - With a listed code or an `action` column, its second line counts the trades, before or after the
   auction, as in `Trades: 9, cancelled: 1, corrected: 2, excluded: 3`. The first is all of them. A
   cancelled trade is neither corrected nor excluded, and exclusion is judged after correction.
@@ -136,10 +137,14 @@ it, or else under **Unassigned** with the reason. Those are for the analyst to f
   holds up no other desk, unless the relay says that it's closing down.
 - `UNCONFIRMED`: the relay may have taken the mail, so it won't be sent again. If you find that it
   never arrived, delete `DAY.DESK.json` from the record folder, and run it again. DESK is the name
-  that the desk had then.
+  of the desk that the mail was written for, as it was then.
 - `READDRESSED`: the day's mail for a desk of this name was for another address, so it doesn't count
-  as received, and no second one is sent. If the desk needs one at its new address, give it a new
-  name too, and run it again. Don't delete the entry, which may be another desk's.
+  as received, and no second one is sent. If the desk needs one at its new address, give it a name
+  that no desk has had that day, and run it again. **That sends nothing if the new address has had the
+  day's mail of a desk that's since been renamed, readdressed or removed,** as when two addresses were
+  swapped. The desk is then taken for that one, and the report says `already sent`, or `UNCONFIRMED`.
+  Pass on what it missed by hand: that's under Unassigned, unless another desk that should have it got
+  it. Don't delete the entry, which may be another desk's.
 - `missed` counts the desk's exceptions that it isn't known to have got, as when a file was
   corrected after the desk was mailed.
 
@@ -168,10 +173,11 @@ Proved, with where each proof stops:
   the desk is owed, and for no other. Only tested: the subject, the summary table, and that the mail
   arrives when the relay works, whichever other addresses it refuses.
 - **Nothing is lost.** The report has a row for every exception: under Assigned if a desk got it, and
-  otherwise under Unassigned. A desk counts as having got it only if the relay took a mail with it, in
-  this run or, by the record, in an earlier one to the desk's present address. A dry run counts the
-  mails that it would send. Exit code 0, after a report, means that every desk got all that it's owed.
-  The report's layout, its table of desks, and the desks or reason beside each row are only tested.
+  otherwise under Unassigned. A desk counts as having got it only if it's owed it now, and the relay
+  took a mail with it, in this run or, by the record, in an earlier one to the desk's present address.
+  A dry run counts the mails that it would send. Exit code 0, after a report, means that every desk got
+  all that it's owed. The report's layout, its table of desks, and the desks or reason beside each row
+  are only tested.
 - **Never twice.** That no desk is mailed twice, from one run to the next, is only tested. So are
   reading the record, and the mail library's own work. These steps toward it are proved:
   - A mail is finished only after its entry has been saved in the record, as a new file.

@@ -86,7 +86,7 @@ pub fn mail_desks(
 
     owed = routing.owed_to(desk, found)
     if record.earlier_entry(desk, firm.desks) is some(entry) {
-      outcomes.push(earlier_outcome(desk, owed, entry, found))
+      outcomes.push(earlier_outcome(desk, owed, entry))
     } else if outcomes.first_where(other => other.status is :relay_unusable(_)) is some(other) {
       // Trying for every desk could take minutes, or lock the account if the password is wrong.
       outcomes.push(new_outcome(desk, owed, other.status))
@@ -114,7 +114,9 @@ spec fn is_truthful(outcome: Outcome, desk: Desk, earlier: Entry?, is_dry_run: B
     :sent_earlier(_) => earlier is some(entry)
       and entry.is_confirmed
       and record.went_to(entry, desk)
-      and every finding in got { outcome.owed.has(finding) and entry.rows.has(finding.cells()) }
+      and every finding in got {
+        outcome.owed.has(finding) and entry.rows.has(finding.cells())
+      }
     :readdressed(_) => got.is_empty() and earlier is some(entry) and not record.went_to(entry, desk)
     :not_sent(_) => got.is_empty() and was_tried(desk, outcome)
     :unconfirmed(_) => got.is_empty() and (earlier is not none or was_tried(desk, outcome))
@@ -128,12 +130,7 @@ spec fn was_tried(desk: Desk, outcome: Outcome) -> Bool {
   }
 }
 
-fn earlier_outcome(
-  desk: Desk,
-  take owed: List<Finding>,
-  entry: Entry,
-  found: [Finding],
-) -> Outcome {
+fn earlier_outcome(desk: Desk, take owed: List<Finding>, entry: Entry) -> Outcome {
   // The entry still bars a second mail, but nobody at the desk's new address got the first.
   if not entry.has_address_of(desk) { return new_outcome(desk, owed, :readdressed(entry.address)) }
 
@@ -141,7 +138,8 @@ fn earlier_outcome(
     return new_outcome(desk, owed, :unconfirmed("a run at {entry.at} may have sent it"))
   }
 
-  received = Received { desk: desk.name, exceptions: Set.of(entry.mailed(found)) }
+  // The mail may have been written for another desk or rule, so only what's owed now counts.
+  received = Received { desk: desk.name, exceptions: Set.of(entry.mailed(owed)) }
   Outcome { status: :sent_earlier(entry.at), owed, received }
 }
 

@@ -3,7 +3,7 @@ import ./desks { Desk, DeskName, Firm }
 import ./findings { Finding }
 import ./prices
 
-// The exceptions in a mail that a desk got.
+// The exceptions that a desk is owed, and has got in a mail.
 pub data Received { desk: DeskName, exceptions: Set<Finding> }
 
 // Every exception of the day is in exactly one of these.
