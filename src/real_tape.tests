@@ -866,3 +866,19 @@ test "two columns whose names differ only in their capitals stop the run" {
     )
   })
 }
+
+test "a rule with an empty list of kinds stops the run, and one of instruments doesn't" {
+  with_tool(() => {
+    write_closes("ACME")
+    prints = "instrument,time,price\nACME,2027-01-07T15:59:00-05:00,101.00\n"
+    write_desks(
+      desks: one_desk.replace("true", each("kind in ()", "instrument = 'ACME' and kind in ()"))
+    )
+    run = reconcile(prints, each("", "--dry-run"))
+    expect run.exit_code == 2 and run.stdout == "" and mails().is_empty()
+    expect run.stderr.starts_with("reconcile: desks.json: the rule of equities: ")
+
+    write_desks(desks: one_desk.replace("true", "instrument in ()"))
+    expect reconcile(prints).exit_code == 0
+  })
+}
