@@ -74,13 +74,35 @@ test "every rule that's accepted has an answer, and its opposite has the other" 
   expect rule.picks(finding("ACME", :stale_print)) != picks("not ({text})", "ACME", :stale_print)
 }
 
-test "a test of the kind is accepted exactly when some kind passes it" {
-  comparison = each("=", "<", "<=", ">", ">=", "contains", "starts_with", "like")
-  value = each("stale_print", "STALE_PRINT", "stale", "stael", "only%", "stale_print only", "", "z")
-  text = each("kind {comparison} '{value}'", "'{value}' {comparison} kind")
+// Expects a test that reads only the kind to be accepted exactly when some kind passes it, wherever
+// in a rule it stands.
+fn expect_accepted_if_passable(text: Str) {
   filter = filters.parse(text)
   can_pass =
     Kind.all.any(kind => filter.matches(Map.of_pairs([("kind", :text(kind.name))])) == true)
-  rule = each(text, "instrument = 'A' or not {text}")
-  if can_pass { _ = Rule.parse(rule) } else { expect Rule.parse(rule) fails InvalidRule { .. } }
+  for rule in [
+    "{text}",
+    "instrument = 'A' or not {text}",
+    "true or {text}",
+    "false and (instrument in () or {text})",
+  ] {
+    if can_pass { _ = Rule.parse(rule) } else { expect Rule.parse(rule) fails InvalidRule { .. } }
+  }
+}
+
+test "a test of the kind is accepted exactly when some kind passes it" {
+  comparison = each("=", "<", "<=", ">", ">=", "contains", "starts_with", "like")
+  value = each("stale_print", "STALE_PRINT", "stale", "stael", "only%", "stale_print only", "", "z")
+  expect_accepted_if_passable(
+    each("kind {comparison} '{value}'", "'{value}' {comparison} kind", "kind {comparison} kind")
+  )
+}
+
+test "so is a list of kinds, however long" (kinds: List<Kind>) {
+  expect_accepted_if_passable("kind in ({kinds.map(kind => "'{kind.name}'").join(", ")})")
+}
+
+test "a test that reads the instrument, or no field, needn't be one that anything passes" {
+  rule = each("instrument in ()", "instrument < instrument", "kind = instrument", "'a' in ()")
+  expect not picks(rule, "ACME", each(Kind.all))
 }
