@@ -36,7 +36,7 @@ None.
 - A last line with no line break is reported as cut off, whatever else is wrong with it.
 - Each auction's date, as it's written, has to be the trading day. A print may be from any day, so long as one is dated on the trading day. That one may be for any instrument, before or after its auction, and even cancelled or excluded. A trade counts by its own `time`, and not by a `corrected_time`. An amendment doesn't count.
 - Instruments and trade IDs match exactly, apart from spaces around them. In a rule, `starts_with`, `contains` and `like` ignore the case of ASCII letters, and the other tests don't.
-- A rule with an unknown field or kind, or with a value that isn't a text, stops the run. So does a test that no kind passes, such as `kind like 'stale'`.
+- A rule with an unknown field or kind, or with a value that isn't a text, stops the run. So does a test that no kind passes, such as `kind like 'stale'` or `kind in ()`, wherever it stands. That includes under a `not`, as in `kind not in ()`. `instrument in ()` is allowed, and picks nothing.
 - Times are compared to the nanosecond, and any further digits are dropped.
 - Of two prints with the same time, the later row is the last sale. A corrected trade keeps its own row, even if it's given another time.
 - A trade takes the `corrected_time` of its winning correction, which is the latest by `time`, and then the later row. If that one's is blank, the trade has its own time, whatever another correction gave.

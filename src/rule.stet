@@ -58,6 +58,7 @@ fn check(filter: Filter) {
     :compare(left, comparison, right) => check_comparison(left, comparison, right)
     :one_of(operand, values) => {
       check_operand(operand)
+      if is_kind(operand) and values.is_empty() { fail no_kind("an empty list matches no kind") }
       for value in values { check_comparison(operand, :equal, :value(value)) }
     }
     :is_null(_) => fail InvalidRule { reason: "no field is ever null" }
@@ -69,15 +70,23 @@ fn check(filter: Filter) {
 fn check_comparison(left: Operand, comparison: Comparison, right: Operand) {
   check_operand(left)
   check_operand(right)
-  (:field(name), :value(:text(text))) | (:value(:text(text)), :field(name)) =
-    (left, right) else return
-  if name.text != "kind" { return }
+  subject: Str = match (left, right) {
+    (_, :value(:text(text))) if is_kind(left) => text
+    (:value(:text(text)), _) if is_kind(right) => text
+    _ if is_kind(left) and is_kind(right) => "comparing kind with itself"
+    else => return
+  }
 
   filter = Filter.compare(left, comparison, right)
   if Kind.all.any(kind => filter.evaluate(_ => :text(kind.name), (_, _) => none) == true) { return }
   problem = if comparison is :equal { "isn't a kind" } else { "matches no kind" }
-  kinds = Kind.all.map(kind => kind.name).join(", ")
-  fail InvalidRule { reason: "{text} {problem}. The kinds are {kinds}" }
+  fail no_kind("{subject} {problem}")
+}
+
+fn is_kind(operand: Operand) -> Bool { operand is :field(name) and name.text == "kind" }
+
+fn no_kind(problem: Str) -> InvalidRule {
+  InvalidRule { reason: "{problem}. The kinds are {Kind.all.map(kind => kind.name).join(", ")}" }
 }
 
 fn check_operand(operand: Operand) {
