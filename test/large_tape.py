@@ -27,7 +27,7 @@ rows += ["2027-01-07T16:10:00Z,,,98,cancel", "2027-01-07T16:20:00Z,100.01,@,97,c
 os.mkdir("record")
 
 
-def check(columns, rows, last_sale_time):
+def check(columns, rows, last_sale_time, kinds=("far_from_close",), corrected_each=1):
     report = subprocess.check_output(
         [os.environ["PROGRAM"], "--day", "2027-01-07", "--closes", "closes.csv", "--prints", "/dev/stdin"]
         + ["--desks", "desks.json", "--record", "record", "--dry-run"],
@@ -35,10 +35,12 @@ def check(columns, rows, last_sale_time):
         text=True, timeout=40,
     )
     assert report.splitlines()[:2] == [
-        "Closing prices for 2027-01-07: 20,000 exceptions",
-        "Trades: 2000000, cancelled: 20000, corrected: 20000, excluded: 20000",
+        f"Closing prices for 2027-01-07: {len(kinds) * INSTRUMENTS:,} exceptions",
+        f"Trades: 2000000, cancelled: 20000, corrected: {corrected_each * INSTRUMENTS}, excluded: 20000",
     ]
-    assert report.count(f"far_from_close  100.00     100.03      3  {last_sale_time}") == INSTRUMENTS
+    for kind in kinds:
+        cell = kind.ljust(max(map(len, kinds)))
+        assert report.count(f"{cell}  100.00     100.03      3  {last_sale_time}") == INSTRUMENTS
 
 
 columns = "instrument,time,price,condition,trade_id,action"
@@ -47,3 +49,11 @@ check(columns, rows, "2027-01-07T15:59:37Z")
 # The same again, with the winning correction giving its trade another time.
 moved = "2027-01-07T15:59:50Z"
 check(f"{columns},corrected_time", [f"{rows[0]},{moved}"] + [f"{row}," for row in rows[1:]], moved)
+
+# And again, with each instrument's first ten trades stamped after the auction, and moved to before it.
+late = [f"2027-01-07T16:05:00Z,101.00,@,{turn},," for turn in range(10)]
+late += [f"2027-01-07T16:10:00Z,101.00,@,{turn},correct,2027-01-07T15:59:{30 + turn}Z" for turn in range(10)]
+check(
+    f"{columns},corrected_time", late + [f"{row}," for row in rows[:1] + rows[11:]], "2027-01-07T15:59:37Z",
+    kinds=("far_from_close", "moved_before_auction"), corrected_each=11,
+)
