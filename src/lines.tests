@@ -1,6 +1,6 @@
 // Each line of a CSV file that has anything on it is its own row, or the run is refused.
-import server/scenarios { run_command }
-import ./main
+import server/scenarios
+import ./harness { desks_json, reconcile, with_tool, write_closes, write_desks, write_prints }
 
 // What a line may have in its last column, which the program doesn't read.
 table Note      | text: Str      | is_whole: Bool {
@@ -23,8 +23,6 @@ table File | header: Str                               | cells: Str {
   prints   | "instrument,time,price"                   | "2027-01-07T15:00:00Z,1"
 }
 
-const desks_file = `{"sender": "closes@firm.example", "stale_after_seconds": 900, "desks": []}`
-
 with scenarios
 
 test "each line is its own row, or the run is refused at the first that isn't" (
@@ -40,18 +38,14 @@ test "each line is its own row, or the run is refused at the first that isn't" (
     if not line.note.is_whole and first_broken is none { first_broken = text.count("\n") }
   }
 
-  files: [(Str, [u8])] = [
-    ("closes", if file is :closes { text } else { File.closes.header }),
-    ("prints", if file is :prints { text } else { File.prints.header }),
-    ("d", desks_file),
-    ("r/README", ""),
-  ]
-  scenarios.run(main.main, autostart: false, files: files, () => {
-    options = "--desks d --record r --dry-run --accept-incomplete"
-    run = run_command("--day 2027-01-07 --closes closes --prints prints {options}")
+  with_tool(() => {
+    write_closes(if file is :closes { text } else { File.closes.header })
+    write_prints(if file is :prints { text } else { File.prints.header })
+    write_desks(desks_json(desks: ""))
+    run = reconcile(:dry_run, "--accept-incomplete")
     if first_broken is some(number) {
       expect run.exit_code == 2
-        and run.stderr.starts_with("reconcile: {file.name}: line {number}: ")
+        and run.stderr.starts_with("reconcile: {file.name}.csv: line {number}: ")
     } else {
       expect run.exit_code == 0
       for at in 1..=rows.size { expect run.stdout.count("\nrow{at} ") == 1 }

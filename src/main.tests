@@ -1,27 +1,17 @@
 // These tests run the real main on a simulated machine.
 import tasks
 import server/scenarios {
-  Checkpoint, CommandResult, OutgoingCall, mail_relay_address, remove_file, run_command,
-  set_disk_fault, set_peer, wait, write_file,
+  CommandResult, OutgoingCall, remove_file, run_command, set_disk_fault, set_peer, wait, write_file,
+}
+import ./harness {
+  Mode, desks_json, example_closes, example_desk_names, example_desks, example_prints,
+  expect_refused, mail_counts, mails, mails_to, reconcile, relay_address, required_options,
+  with_example, with_files, with_tool, write_closes, write_desks, write_prints,
 }
 
-const closes: Str = embed "../example/closes.csv"
-const prints: Str = embed "../example/prints.csv"
-const desks_file: [u8] = embed "../example/desks.json"
-
-const inputs_options = "--closes closes.csv --prints prints.csv --desks desks.json --record record"
-
-const desk_names: List<Text> = ["equities", "oil", "control"]
 const instruments_owed: List<List<Text>> = [["ACME", "QUIET"], ["OIL.A", "OIL.B"], ["OIL.A"]]
 
 with scenarios
-
-// Returns the mails that the relay has taken for a desk.
-fn mails_to(desk: Str) -> List<OutgoingCall> {
-  Checkpoint {}.outgoing_calls("MAIL {desk}@firm.example")
-}
-
-fn mail_counts() -> List<Int> { desk_names.map(desk => mails_to(desk).size) }
 
 fn instruments_in(call: OutgoingCall) -> List<Text> {
   instruments: List<Text> = ["ACME", "BOLT", "OIL.A", "OIL.B", "QUIET", "ZED"]
@@ -32,26 +22,9 @@ fn unassigned_section(run: CommandResult) -> Text {
   run.stdout.cut_text("\nUnassigned: ").1 else panic("every report has that section")
 }
 
-fn reconcile(day: Str = "2027-01-07", options: Str = "") -> CommandResult {
-  run_command("--day {day} {inputs_options} --relay {mail_relay_address("relay")} {options}")
-}
-
-fn with_tool(scene: fn()) {
-  files: [(Str, [u8])] = [
-    ("closes.csv", closes),
-    ("prints.csv", prints),
-    ("desks.json", desks_file),
-    ("record/README", ""),
-  ]
-  scenarios.run(main, autostart: false, files: files, () => {
-    _ = mail_relay_address("relay")
-    scene()
-  })
-}
-
 test "an evening's report" {
-  with_tool(() => {
-    expect reconcile() == CommandResult {
+  with_example(() => {
+    expect reconcile(:real_run) == CommandResult {
       stdout: """
         Closing prices for 2027-01-07: 5 exceptions
 
@@ -78,40 +51,27 @@ test "an evening's report" {
 
 test "the auction's own trade hides no exception" {
   with_tool(() => {
-    write_file(
-      "desks.json",
-      """
-        \{"sender": "closes@firm.example", "stale_after_seconds": 900, "desks": [
-          \{"name": "equities", "address": "equities@firm.example", "tolerance_ticks": 2, "rule": "true"}]}
-        """,
-    )
-    write_file(
-      "closes.csv",
-      """
-        instrument,close,tick_size,auction_time
-        ACME,100.00,0.01,2027-01-07T16:00:00-05:00
-        BOLT,25.50,0.05,2027-01-07T16:00:00-05:00
-        CORE,7.00,0.01,2027-01-07T16:00:00-05:00
-        DYNE,40.00,0.01,2027-01-07T16:00:00-05:00
+    write_closes("""
+      instrument,close,tick_size,auction_time
+      ACME,100.00,0.01,2027-01-07T16:00:00-05:00
+      BOLT,25.50,0.05,2027-01-07T16:00:00-05:00
+      CORE,7.00,0.01,2027-01-07T16:00:00-05:00
+      DYNE,40.00,0.01,2027-01-07T16:00:00-05:00
 
-        """,
-    )
-    write_file(
-      "prints.csv",
-      """
-        instrument,time,price
-        ACME,2027-01-07T15:59:58-05:00,100.03
-        ACME,2027-01-07T21:00:00Z,100.00
-        BOLT,2027-01-07T16:00:00-05:00,25.50
-        CORE,2027-01-07T11:00:00-05:00,7.01
-        CORE,2027-01-07T16:00:00-05:00,7.00
-        DYNE,2027-01-07T12:00:00-05:00,41.00
-        DYNE,2027-01-07T15:59:59.999999999-05:00,40.02
-        DYNE,2027-01-07T16:00:00-05:00,45.00
+      """)
+    write_prints("""
+      instrument,time,price
+      ACME,2027-01-07T15:59:58-05:00,100.03
+      ACME,2027-01-07T21:00:00Z,100.00
+      BOLT,2027-01-07T16:00:00-05:00,25.50
+      CORE,2027-01-07T11:00:00-05:00,7.01
+      CORE,2027-01-07T16:00:00-05:00,7.00
+      DYNE,2027-01-07T12:00:00-05:00,41.00
+      DYNE,2027-01-07T15:59:59.999999999-05:00,40.02
+      DYNE,2027-01-07T16:00:00-05:00,45.00
 
-        """,
-    )
-    expect reconcile(options: "--dry-run") == CommandResult {
+      """)
+    expect reconcile(:dry_run) == CommandResult {
       stdout: """
         Closing prices for 2027-01-07: 3 exceptions
 
@@ -129,39 +89,39 @@ test "the auction's own trade hides no exception" {
         """,
     }
 
-    expect reconcile().exit_code == 0
+    expect reconcile(:real_run).exit_code == 0
     expect mails_to("equities") is [mail] and mail.contains("No eligible print before the auction")
   })
 }
 
 test "each desk gets one mail, with only its own exceptions" {
-  with_tool(() => {
-    _ = reconcile()
+  with_example(() => {
+    _ = reconcile(:real_run)
     expect mail_counts() == [1, 1, 1]
-    expect desk_names.map(desk => instruments_in(mails_to(desk)[0])) == instruments_owed
+    expect example_desk_names.map(desk => instruments_in(mails_to(desk)[0])) == instruments_owed
   })
 }
 
 test "a rerun mails nobody, and the next day's run mails everybody" {
-  with_tool(() => {
-    first = reconcile()
-    again = reconcile()
+  with_example(() => {
+    first = reconcile(:real_run)
+    again = reconcile(:real_run)
     expect again.exit_code == 0 and again.stdout.count("already sent at") == 3
     expect unassigned_section(again) == unassigned_section(first)
     expect mail_counts() == [1, 1, 1]
 
-    write_file("closes.csv", closes.replace("-01-07", "-01-08"))
-    write_file("prints.csv", prints.replace("-01-07", "-01-08"))
-    expect reconcile("2027-01-08").exit_code == 0
+    write_closes(example_closes.replace("-01-07", "-01-08"))
+    write_prints(example_prints.replace("-01-07", "-01-08"))
+    expect reconcile(:real_run, day: "2027-01-08").exit_code == 0
     expect mail_counts() == [2, 2, 2]
   })
 }
 
 test "an exception that comes up after its desk was mailed is unassigned" {
-  with_tool(() => {
-    _ = reconcile()
-    write_file("closes.csv", closes.replace("25.50", "26.50"))
-    again = reconcile()
+  with_example(() => {
+    _ = reconcile(:real_run)
+    write_closes(example_closes.replace("25.50", "26.50"))
+    again = reconcile(:real_run)
     expect again.exit_code == 1 and again.stdout.contains("equities           3       1  already")
     expect unassigned_section(again).lines()[2]
       == "BOLT        far_from_close  26.50      25.40    -22  2027-01-07T20:59:00Z  hasn't reached equities"
@@ -170,11 +130,11 @@ test "an exception that comes up after its desk was mailed is unassigned" {
 }
 
 test "a desk whose address is corrected hasn't got the mail that went to the wrong one" {
-  with_tool(() => {
-    write_file("desks.json", desks_file.replace("oil@", "oli@"))
-    _ = reconcile()
-    write_file("desks.json", desks_file)
-    again = reconcile()
+  with_example(() => {
+    write_desks(example_desks.replace("oil@", "oli@"))
+    _ = reconcile(:real_run)
+    write_desks(example_desks)
+    again = reconcile(:real_run)
     expect again.exit_code == 1
     expect unassigned_section(again).lines()[2].words().list().join(" ")
       == "OIL.B stale_print 61.20 61.20 0 2027-01-07T16:00:00Z hasn't reached oil"
@@ -184,17 +144,17 @@ test "a desk whose address is corrected hasn't got the mail that went to the wro
     expect mail_counts() == [1, 0, 1]
 
     // README.md says that a new name gets it its mail.
-    write_file("desks.json", desks_file.replace(`"oil"`, `"oil-2"`))
-    expect reconcile().exit_code == 0 and mail_counts() == [1, 1, 1]
+    write_desks(example_desks.replace(`"oil"`, `"oil-2"`))
+    expect reconcile(:real_run).exit_code == 0 and mail_counts() == [1, 1, 1]
   })
 }
 
 test "a desk that takes another's name hasn't got that desk's mail" {
-  with_tool(() => {
-    _ = reconcile()
-    renamed = desks_file.replace(`"oil"`, `"energy"`)
-    write_file("desks.json", renamed.replace(`"control"`, `"oil"`).replace("control@", "gas@"))
-    again = reconcile()
+  with_example(() => {
+    _ = reconcile(:real_run)
+    renamed = example_desks.replace(`"oil"`, `"energy"`)
+    write_desks(renamed.replace(`"control"`, `"oil"`).replace("control@", "gas@"))
+    again = reconcile(:real_run)
     expect again.exit_code == 1
     expect again.stdout.lines()
       .any(line => line.starts_with("OIL.A ") and line.ends_with("  energy"))
@@ -203,25 +163,19 @@ test "a desk that takes another's name hasn't got that desk's mail" {
 }
 
 test "two desks that were mailed at each other's address haven't got their exceptions" {
-  with_tool(() => {
-    write_file(
-      "closes.csv",
-      """
-        instrument,close,tick_size,auction_time
-        ACME,100.00,0.01,2027-01-07T16:00:00-05:00
-        OIL,50.00,0.01,2027-01-07T16:00:00-05:00
+  with_example(() => {
+    write_closes("""
+      instrument,close,tick_size,auction_time
+      ACME,100.00,0.01,2027-01-07T16:00:00-05:00
+      OIL,50.00,0.01,2027-01-07T16:00:00-05:00
 
-        """,
-    )
-    write_file(
-      "prints.csv",
-      """
-        instrument,time,price
-        ACME,2027-01-07T15:59:00-05:00,101.00
-        OIL,2027-01-07T15:59:00-05:00,51.00
+      """)
+    write_prints("""
+      instrument,time,price
+      ACME,2027-01-07T15:59:00-05:00,101.00
+      OIL,2027-01-07T15:59:00-05:00,51.00
 
-        """,
-    )
+      """)
     write_file(
       "record/2027-01-07.eq.json",
       `{"desk":"eq","address":"oil@firm.example","at":"2027-01-07T22:00:00Z","is_confirmed":true,`
@@ -232,18 +186,15 @@ test "two desks that were mailed at each other's address haven't got their excep
       `{"desk":"oil","address":"eq@firm.example","at":"2027-01-07T22:00:01Z","is_confirmed":true,`
         + `"rows":[["OIL","far_from_close","50.00","51.00","100","2027-01-07T20:59:00Z"]]}`,
     )
-    write_file(
-      "desks.json",
+    desks = """
+      \{"name": "eq2", "address": "eq@firm.example", "tolerance_ticks": 2,
+        "rule": "instrument = 'ACME'"},
+      \{"name": "oil2", "address": "oil@firm.example", "tolerance_ticks": 2,
+        "rule": "instrument = 'OIL'"}
       """
-        \{"sender": "closes@firm.example", "stale_after_seconds": 900, "desks": [
-          \{"name": "eq2", "address": "eq@firm.example", "tolerance_ticks": 2,
-            "rule": "instrument = 'ACME'"},
-          \{"name": "oil2", "address": "oil@firm.example", "tolerance_ticks": 2,
-            "rule": "instrument = 'OIL'"}]}
-        """,
-    )
-    run = reconcile(options: each("", "--dry-run"))
-    expect run.exit_code == 1 and Checkpoint {}.outgoing_calls("MAIL").is_empty()
+    write_desks(desks_json(desks: desks))
+    run = reconcile(each(Mode.all))
+    expect run.exit_code == 1 and mails().is_empty()
     expect run.stdout == """
       Closing prices for 2027-01-07: 2 exceptions
 
@@ -263,37 +214,37 @@ test "two desks that were mailed at each other's address haven't got their excep
 }
 
 test "a desk isn't credited with a difference that's now within its tolerance" {
-  with_tool(() => {
-    _ = reconcile()
+  with_example(() => {
+    _ = reconcile(:real_run)
     strict = `{"name": "strict", "address": "strict@firm.example", "tolerance_ticks": 2,`
       + `"rule": "instrument = 'ACME'"},`
-    loosened = desks_file.replace(`"tolerance_ticks": 2`, `"tolerance_ticks": 3`)
-    write_file("desks.json", loosened.replace(`"desks": [`, `"desks": [` + strict))
+    loosened = example_desks.replace(`"tolerance_ticks": 2`, `"tolerance_ticks": 3`)
+    write_desks(loosened.replace(`"desks": [`, `"desks": [` + strict))
     set_peer("relay", :down)
-    expect unassigned_section(reconcile()).lines()[2].words().list().join(" ")
+    expect unassigned_section(reconcile(:real_run)).lines()[2].words().list().join(" ")
       == "ACME far_from_close 100.00 100.03 3 2027-01-07T20:59:58Z hasn't reached strict"
   })
 }
 
 test "a mail that the relay didn't take is sent by the next run" {
-  with_tool(() => {
+  with_example(() => {
     set_peer("relay", each(:down, :status(451), :status(550)))
-    failed = reconcile()
+    failed = reconcile(:real_run)
     expect failed.exit_code == 1 and failed.stdout.count("NOT SENT") == 3
     expect unassigned_section(failed).starts_with("5\n")
 
     set_peer("relay", :ok)
-    expect reconcile().exit_code == 0
+    expect reconcile(:real_run).exit_code == 0
     expect mail_counts() == [1, 1, 1]
   })
 }
 
 test "a mail that the relay may have taken is never sent again" {
-  with_tool(() => {
+  with_example(() => {
     set_peer("relay", each(:drop, :stall))
-    first = reconcile()
+    first = reconcile(:real_run)
     set_peer("relay", :ok)
-    for run in [first, reconcile()] {
+    for run in [first, reconcile(:real_run)] {
       expect run.exit_code == 1 and run.stdout.count("UNCONFIRMED") == 3
       expect unassigned_section(run).starts_with("5\n")
     }
@@ -303,51 +254,52 @@ test "a mail that the relay may have taken is never sent again" {
 }
 
 test "nobody is mailed while the record can't be written" {
-  with_tool(() => {
+  with_example(() => {
     set_disk_fault(:full)
-    expect reconcile().stdout.count("NOT SENT") == 3
+    expect reconcile(:real_run).stdout.count("NOT SENT") == 3
     expect mail_counts() == [0, 0, 0]
 
     set_disk_fault(:ok)
-    expect reconcile().exit_code == 0
+    expect reconcile(:real_run).exit_code == 0
     expect mail_counts() == [1, 1, 1]
   })
 }
 
 test "nobody is mailed if the record's folder isn't there" {
   files: [(Str, [u8])] = [
-    ("closes.csv", closes),
-    ("prints.csv", prints),
-    ("desks.json", desks_file),
+    ("closes.csv", example_closes),
+    ("prints.csv", example_prints),
+    ("desks.json", example_desks),
   ]
-  scenarios.run(main, autostart: false, files: files, () => {
-    expect reconcile()
+  with_files(files, () => {
+    expect reconcile(:real_run)
       == CommandResult { exit_code: 2, stderr: "reconcile: record/: no such file or folder\n" }
     expect mail_counts() == [0, 0, 0]
   })
 }
 
 test "a dry run mails nobody, and doesn't keep the real run from mailing" {
-  with_tool(() => {
-    relay = each("", "--relay {mail_relay_address("relay")}")
-    dry = run_command("--day 2027-01-07 {inputs_options} {relay} --dry-run")
+  with_example(() => {
+    relay = each("", "--relay {relay_address()}")
+    dry = run_command("{required_options()} {relay} --dry-run")
     expect dry.exit_code == 0 and mail_counts() == [0, 0, 0]
-    expect reconcile().stdout == dry.stdout.replace("would be sent, but this is a dry run", "sent")
+    expect reconcile(:real_run).stdout
+      == dry.stdout.replace("would be sent, but this is a dry run", "sent")
     expect mail_counts() == [1, 1, 1]
   })
 }
 
 test "a real run needs a relay" {
-  with_tool(() => {
-    run = run_command("--day 2027-01-07 {inputs_options}")
+  with_example(() => {
+    run = run_command(required_options())
     expect run.exit_code == 2 and run.stderr.contains("--relay is needed")
   })
 }
 
 test "a login is used only for the host that it names" {
-  with_tool(() => {
-    relay = mail_relay_address("relay")
-    options = "--day 2027-01-07 {inputs_options} --relay {relay}"
+  with_example(() => {
+    relay = relay_address()
+    options = "{required_options()} --relay {relay}"
     wrong = run_command("SMTP_LOGIN=ann:hunter2@other.example {options}")
     expect wrong.exit_code == 2 and not wrong.stderr.contains("hunter2")
     expect mail_counts() == [0, 0, 0]
@@ -358,8 +310,8 @@ test "a login is used only for the host that it names" {
 }
 
 test "analysts who run it at once mail each desk once between them" {
-  with_tool(() => {
-    runs = simulate(only: [], () => tasks.map_index(3, _ => reconcile()))
+  with_example(() => {
+    runs = simulate(only: [], () => tasks.map_index(3, _ => reconcile(:real_run)))
     expect runs.all(run => run.exit_code == 0)
     expect mail_counts() == [1, 1, 1]
   })
@@ -367,11 +319,11 @@ test "analysts who run it at once mail each desk once between them" {
 
 test "whatever fails, no desk is mailed twice and no exception is lost" {
   set_time_limit(120s)
-  with_tool(() => {
-    _ = simulate(() => reconcile())
-    last = reconcile()
+  with_example(() => {
+    _ = simulate(() => reconcile(:real_run))
+    last = reconcile(:real_run)
     wait(1m)  // In case the relay is still at work on a mail.
-    for at, desk in desk_names {
+    for at, desk in example_desk_names {
       // A mail from a file that was read only in part would have other rows.
       expect mails_to(desk).all(call => instruments_in(call) == instruments_owed[at])
       count = mails_to(desk).size
@@ -381,34 +333,27 @@ test "whatever fails, no desk is mailed twice and no exception is lost" {
 
     for instrument in ["ACME", "OIL.A", "OIL.B", "QUIET", "ZED"] {
       expect unassigned_section(last).contains("\n{instrument} ")
-        or Checkpoint {}.outgoing_calls("MAIL").any(call => call.contains("\n{instrument},"))
+        or mails().any(call => call.contains("\n{instrument},"))
     }
   })
 }
 
 test "a spreadsheet's file reads the same" {
-  with_tool(() => {
-    expected = reconcile()
-    for desk in desk_names { remove_file("record/2027-01-07.{desk}.json") }
-    with_note = prints.replace(",", " , ").replace("\n", ",\"a \"\"note\"\", quoted\"\r\n\r\n")
-    write_file("prints.csv", "\u{feff}".repeat(each(1, 2)) + with_note)
-    expect reconcile() == expected
+  with_example(() => {
+    expected = reconcile(:real_run)
+    for desk in example_desk_names { remove_file("record/2027-01-07.{desk}.json") }
+    with_note =
+      example_prints.replace(",", " , ").replace("\n", ",\"a \"\"note\"\", quoted\"\r\n\r\n")
+    write_prints("\u{feff}".repeat(each(1, 2)) + with_note)
+    expect reconcile(:real_run) == expected
   })
 }
 
 const unclosed = "a quote is never closed on its line, and a row can't run over several"
 
-// Expects the command to stop with this message when the file has this text.
-fn expect_refused(file: Str, text: Str, message: Str, options: Str) {
-  write_file(file, text)
-  expect reconcile(options: options)
-    == CommandResult { exit_code: 2, stderr: "reconcile: {file}: {message}\n" }
-  expect mail_counts() == [0, 0, 0]
-}
-
 test "a mistake in the closes file stops the run" {
-  with_tool(() => {
-    (ending, options) = each(("\n", ""), ("", "--accept-incomplete"))
+  with_example(() => {
+    (ending, option) = each(("\n", ""), ("", "--accept-incomplete"))
     for (row, message) in [
       ("ACME,,,", "line 7: ACME is listed twice"),
       ("NEW,1,,2027-01-07T16:00:00Z", "line 7: a close needs a tick_size"),
@@ -423,21 +368,16 @@ test "a mistake in the closes file stops the run" {
         "line 7: the auction at 2027-01-06T16:00:00Z isn't on the trading day, 2027-01-07",
       ),
     ] {
-      expect_refused("closes.csv", closes + row + ending, message, options)
+      expect_refused("closes.csv", example_closes + row + ending, message, [option])
     }
   })
 }
 
 test "a mistake in the prints file stops the run" {
-  with_tool(() => {
-    (ending, options) = each(("\n", ""), ("", "--accept-incomplete"))
-    expect_refused("prints.csv", "", "the file is empty", "--accept-incomplete")
-    expect_refused(
-      "prints.csv",
-      "instrument,price\n",
-      "the header has no column named time",
-      options,
-    )
+  with_example(() => {
+    (ending, option) = each(("\n", ""), ("", "--accept-incomplete"))
+    expect_refused("prints.csv", "", "the file is empty", ["--accept-incomplete"])
+    expect_refused("prints.csv", "instrument,price\n", "the header has no column named time")
     for (row, message) in [
       ("\"ACME,2027-01-07T15:00:00Z,1", "line 8: {unclosed}"),
       ("ACME,2027-01-07T15:", "line 8: a row has a different number of cells than the header"),
@@ -459,14 +399,13 @@ test "a mistake in the prints file stops the run" {
         "line 8: price: must be -10000000000 to 10000000000",
       ),
     ] {
-      expect_refused("prints.csv", prints + row + ending, message, options)
+      expect_refused("prints.csv", example_prints + row + ending, message, [option])
     }
   })
 }
 
 test "two ditto marks don't swallow the rows between them" {
-  with_tool(() => {
-    options = each("", "--accept-incomplete", "--dry-run")
+  with_example(() => {
     ditto_prints = """
       instrument,time,price,venue
       ACME,2027-01-07T15:56:00-05:00,100.00,X
@@ -475,7 +414,7 @@ test "two ditto marks don't swallow the rows between them" {
       ACME,2027-01-07T15:59:00-05:00,101.00,"
 
       """
-    expect_refused("prints.csv", ditto_prints, "line 3: {unclosed}", options)
+    expect_refused("prints.csv", ditto_prints, "line 3: {unclosed}")
 
     ditto_closes = """
       instrument,close,tick_size,auction_time,note
@@ -483,15 +422,15 @@ test "two ditto marks don't swallow the rows between them" {
       BOLT,,,,"
 
       """
-    expect_refused("closes.csv", ditto_closes, "line 2: {unclosed}", options)
+    expect_refused("closes.csv", ditto_closes, "line 2: {unclosed}")
   })
 }
 
 test "a header that runs over two lines stops the run" {
-  with_tool(() => {
-    (file, text) = each(("closes.csv", closes), ("prints.csv", prints))
+  with_example(() => {
+    (file, text) = each(("closes.csv", example_closes), ("prints.csv", example_prints))
     (header, rows) = text.cut('\n')
     wrapped = "\n{header},\"a\nnote\"\n{(rows else "").replace("\n", ",\n")}"
-    expect_refused(file, wrapped, "line 2: {unclosed}", each("", "--accept-incomplete"))
+    expect_refused(file, wrapped, "line 2: {unclosed}")
   })
 }
