@@ -1,10 +1,9 @@
 // Compares the whole command with a plain model of the spec, on generated evenings. The model
 // counts prices in cents and times in minutes past 15:00 UTC, and calls none of the program.
 import server/scenarios {
-  Checkpoint, CommandResult, checkpoint, mail_relay_address, power_loss, read_file, run_command,
-  set_disk_fault, set_peer, write_file,
+  CommandResult, checkpoint, power_loss, read_file, set_disk_fault, set_peer,
 }
-import ./main
+import ./harness { Mode, mails, reconcile, with_tool, write_closes, write_desks, write_prints }
 
 type Name = a | b | c
 type Cents = Int where -10 <= it <= 10
@@ -177,13 +176,13 @@ fn Print.utc_time(self) -> Text {
 fn incomplete_files(evening: Evening) -> List<Text> {
   var files = List<Text>()
   if evening.closes_ending is :cut_off or evening.listings.all(listing => listing is :absent) {
-    files.push("c")
+    files.push("closes.csv")
   }
 
   if evening.prints_ending is :cut_off
       or not trades_of(evening)
         .any(trade => trade.printed.stamp is :utc | :new_york | :yesterday_in_tokyo) {
-    files.push("p")
+    files.push("prints.csv")
   }
 
   files
@@ -479,13 +478,13 @@ fn report_rows(section: Str) -> List<Text> {
 }
 
 fn record_entries() -> List<Text?> {
-  [0, 1, 2].map(slot => read_file("r/2027-01-07.d{slot}.json"))
+  [0, 1, 2].map(slot => read_file("record/2027-01-07.d{slot}.json"))
 }
 
 // Expects the command to name one of these files, and to mail and record nothing.
-fn expect_refused(command: Str, files: [Text]) {
+fn expect_one_called_incomplete(mode: Mode, files: [Text]) {
   (since, entries) = (checkpoint(), record_entries())
-  run = run_command(command)
+  run = reconcile(mode)
   expect run.exit_code == 2 and run.stdout == "" and run.stderr.contains("--accept-incomplete")
   expect files.any(file => run.stderr.starts_with("reconcile: {file}: "))
   expect since.outgoing_calls("MAIL").is_empty() and record_entries() == entries
@@ -493,22 +492,17 @@ fn expect_refused(command: Str, files: [Text]) {
 
 // An evening that's incomplete has to be refused, and is then run again with --accept-incomplete.
 fn observe(evening: Evening, conditions: Conditions) -> Seen {
-  write_file("c", closes_file(evening))
-  write_file("p", prints_file(evening, evening.rows()))
-  write_file("d", desks_file(evening))
-  relay = mail_relay_address("relay")
-  var command = "--day 2027-01-07 --closes c --prints p --desks d --record r --relay {relay}"
-  if conditions is :dry_run { command.add(" --dry-run") }
+  write_closes(closes_file(evening))
+  write_prints(prints_file(evening, evening.rows()))
+  write_desks(desks_file(evening))
+  mode: Mode = if conditions is :dry_run { :dry_run } else { :real_run }
   set_peer("relay", conditions.relay, optional: true)
   if conditions is :disk_is_full { set_disk_fault(:full, optional: true) }
   incomplete = incomplete_files(evening)
-  if not incomplete.is_empty() {
-    expect_refused(command, incomplete)
-    command.add(" --accept-incomplete")
-  }
+  if not incomplete.is_empty() { expect_one_called_incomplete(mode, incomplete) }
 
   since = checkpoint()
-  run = run_command(command)
+  run = reconcile(mode, if incomplete.is_empty() { "" } else { "--accept-incomplete" })
   set_disk_fault(:ok)
 
   [title, desks, assigned, unassigned] =
@@ -529,9 +523,8 @@ fn shares_a_mailbox(evening: Evening) -> Bool {
   Mailbox.all.any(mailbox => evening.desks.count(desk => desk?.mailbox == mailbox) > 1)
 }
 
-fn mails_to(desk: Desk) -> List<scenarios.OutgoingCall> {
-  Checkpoint {}.outgoing_calls("MAIL")
-    .filter(mail => recipient(mail).equals_no_case_ascii(address(desk)))
+fn in_mailbox_of(desk: Desk) -> List<scenarios.OutgoingCall> {
+  mails().filter(mail => recipient(mail).equals_no_case_ascii(address(desk)))
 }
 
 // Checks the report against what the relay has taken for each desk's mailbox, without relying on
@@ -539,14 +532,14 @@ fn mails_to(desk: Desk) -> List<scenarios.OutgoingCall> {
 fn expect_credit_only_for_real_mail(evening: Evening, seen: Seen) {
   for slot, occupant in evening.desks {
     desk = occupant else continue
-    mails = mails_to(desk)
-    got = mails.flat_map(mail => attached_rows(mail.body))
+    mailbox = in_mailbox_of(desk)
+    got = mailbox.flat_map(mail => attached_rows(mail.body))
     for line in seen.assigned.filter(line => line.contains(" d{slot}")) {
       expect got.any(row => line.starts_with("{row} "))
     }
 
     if seen.exit_code == 0 {
-      expect not mails.is_empty() and owed_rows(evening, desk).all(row => got.has(row))
+      expect not mailbox.is_empty() and owed_rows(evening, desk).all(row => got.has(row))
     }
   }
 }
@@ -556,7 +549,7 @@ fn expect_the_rest_unassigned(evening: Evening, seen: Seen) {
   desks = evening.desks.filter_map(desk => desk)
   reached = desks.flat_map(desk => {
     owed = owed_rows(evening, desk)
-    mails_to(desk).flat_map(mail => attached_rows(mail.body)).filter(row => owed.has(row))
+    in_mailbox_of(desk).flat_map(mail => attached_rows(mail.body)).filter(row => owed.has(row))
   })
 
   for row in desks.flat_map(desk => owed_rows(evening, desk)) {
@@ -565,7 +558,7 @@ fn expect_the_rest_unassigned(evening: Evening, seen: Seen) {
 }
 
 fn compare_runs(first: Evening, runs: [Run]) {
-  scenarios.run(main.main, autostart: false, files: [("r/README", "")], () => {
+  with_tool(() => {
     var evening = first, mailed: [Mailed?; 3] = [none, none, none], has_shared = false
     for run in runs {
       if run.cuts_power { power_loss() }
@@ -580,12 +573,12 @@ fn compare_runs(first: Evening, runs: [Run]) {
     }
 
     // These don't rely on the model's idea of which desk is which.
-    mails = Checkpoint {}.outgoing_calls("MAIL")
+    sent = mails()
     for slot in 0..3 {
-      expect mails.count(mail => mail.header("subject").contains("d{slot}:")) <= 1
+      expect sent.count(mail => mail.header("subject").contains("d{slot}:")) <= 1
     }
 
-    expect has_shared or Set.of(mails.map(mail => recipient(mail).lower_ascii())).size == mails.size
+    expect has_shared or Set.of(sent.map(mail => recipient(mail).lower_ascii())).size == sent.size
   })
 }
 
@@ -657,7 +650,7 @@ test "the last trade before the auction, by the venue's times, is the last sale 
       .sorted_by(print => print.instant())
       .last()
     else return
-  scenarios.run(main.main, autostart: false, files: [("r/README", "")], () => {
+  with_tool(() => {
     rows = observe(moved, :dry_run).unassigned
     expect rows.any(row => row.starts_with("a moved_before_auction "))
       or rows.any(
@@ -676,17 +669,15 @@ fn shuffled_rows(evening: Evening, ranks: [u8; 7]) -> List<Int> {
 
 // Expects two dry runs to end alike, though the second has other CSV files, and returns how.
 fn same_ending(evening: Evening, closes: (Text, Text), prints: (Text, Text)) -> CommandResult {
-  files: [(Str, [u8])] = [("d", desks_file(evening)), ("r/README", "")]
-  command =
-    "--day 2027-01-07 --closes c --prints p --desks d --record r --dry-run --accept-incomplete"
   var first = CommandResult {}
-  scenarios.run(main.main, autostart: false, files: files, () => {
-    write_file("c", closes.0)
-    write_file("p", prints.0)
-    first = run_command(command)
-    write_file("c", closes.1)
-    write_file("p", prints.1)
-    expect run_command(command) == first
+  with_tool(() => {
+    write_desks(desks_file(evening))
+    write_closes(closes.0)
+    write_prints(prints.0)
+    first = reconcile(:dry_run, "--accept-incomplete")
+    write_closes(closes.1)
+    write_prints(prints.1)
+    expect reconcile(:dry_run, "--accept-incomplete") == first
   })
 
   first

@@ -1,55 +1,16 @@
 // The whole command, on prints that have conditions and amendments.
-import server/scenarios { Checkpoint, CommandResult, mail_relay_address, run_command, write_file }
-import ./main
-
-const one_desk =
-  `{"name": "equities", "address": "equities@firm.example", "tolerance_ticks": 2, "rule": "true"}`
+import server/scenarios { CommandResult }
+import ./harness {
+  Mode, closes_csv, desks_json, expect_incomplete, expect_refused, mails, one_desk, reconcile,
+  with_tool, write_closes, write_desks, write_prints,
+}
 
 with scenarios
 
-fn with_tool(scene: fn()) {
-  scenarios.run(main.main, autostart: false, files: [("r/README", "")], scene)
-}
-
-// Each of these instruments closes at 100.00, at 16:00 in New York.
-fn write_closes(instruments: Str) {
-  rows = instruments.words().map(name => "{name},100.00,0.01,2027-01-07T16:00:00-05:00\n")
-  write_file("closes.csv", "instrument,close,tick_size,auction_time\n{rows.join("")}")
-}
-
-// `codes` is the list as JSON, if the file has one.
-fn write_desks(codes: Str? = none, desks: Str = one_desk) {
-  listed = codes.map(list => "\"excluded_conditions\": {list},") else ""
-  write_file(
-    "desks.json",
-    """
-      \{"sender": "closes@firm.example", "stale_after_seconds": 900, {listed} "desks": [{desks}]}
-      """,
-  )
-}
-
-fn reconcile(prints: Str, options: Str = "--dry-run") -> CommandResult {
-  write_file("prints.csv", prints)
-  files = "--closes closes.csv --prints prints.csv --desks desks.json --record r"
-  run_command("--day 2027-01-07 {files} --relay {mail_relay_address("relay")} {options}")
-}
-
-fn mails() -> List<scenarios.OutgoingCall> { Checkpoint {}.outgoing_calls("MAIL") }
-
-// Expects no option to get these prints through.
-fn expect_refused(prints: Str, message: Str) {
-  for options in ["", "--accept-incomplete", "--dry-run", "--dry-run --accept-incomplete"] {
-    expect reconcile(prints, options)
-      == CommandResult { exit_code: 2, stderr: "reconcile: {message}\n" }
-  }
-
-  expect mails().is_empty()
-}
-
 test "an excluded trade is never the last sale, but shows that its instrument traded" {
   with_tool(() => {
-    write_closes("ACME BOLT CORE DYNE EDGE FLUX")
-    write_desks(`["I", "Z", "6"]`)
+    write_closes(closes_csv("ACME BOLT CORE DYNE EDGE FLUX"))
+    write_desks(desks_json(`["I", "Z", "6"]`))
     prints = """
       instrument,time,price,condition
       ACME,2027-01-07T15:59:50-05:00,100.01,@
@@ -65,7 +26,8 @@ test "an excluded trade is never the last sale, but shows that its instrument tr
       ZED,2027-01-07T15:00:00-05:00,3.10,I
 
       """
-    expect reconcile(prints) == CommandResult {
+    write_prints(prints)
+    expect reconcile(:dry_run) == CommandResult {
       stdout: """
         Closing prices for 2027-01-07: 5 exceptions
         Trades: 11, cancelled: 0, corrected: 0, excluded: 6
@@ -90,34 +52,39 @@ test "an excluded trade is never the last sale, but shows that its instrument tr
 
 test "with no code listed, conditions change nothing" {
   with_tool(() => {
-    write_closes("ACME")
-    write_desks(each(none, "[]"))
+    write_closes(closes_csv("ACME"))
+    write_desks(desks_json(each(none, "[]")))
     row = "ACME,2027-01-07T15:59:00-05:00,100.03"
-    plain = reconcile("instrument,time,price\n{row}\n")
+    write_prints("instrument,time,price\n{row}\n")
+    plain = reconcile(:dry_run)
     expect plain.exit_code == 0 and plain.stdout.lines()[1] == ""
-    expect reconcile("instrument,time,price,condition\n{row},I\n") == plain
+    write_prints("instrument,time,price,condition\n{row},I\n")
+    expect reconcile(:dry_run) == plain
   })
 }
 
 test "listed codes need a condition column, and can't be blank" {
   with_tool(() => {
-    write_closes("ACME")
-    write_desks(`["I"]`)
+    write_closes(closes_csv("ACME"))
+    write_desks(desks_json(`["I"]`))
     prints = "instrument,time,price\n{each("ACME,2027-01-07T15:59:00-05:00,100.03\n", "")}"
     expect_refused(
+      "prints.csv",
       prints,
-      "prints.csv: the header has no column named condition, which excluded_conditions needs",
+      "the header has no column named condition, which excluded_conditions needs",
     )
 
-    write_desks(`[""]`)
-    expect_refused(prints, `desks.json: "excluded_conditions[0]": can't be blank or hold a space`)
+    expect_refused(
+      "desks.json",
+      desks_json(`[""]`),
+      `"excluded_conditions[0]": can't be blank or hold a space`,
+    )
   })
 }
 
 test "a cancelled trade counts as never printed" {
   with_tool(() => {
-    write_closes("ACME BOLT CORE DYNE")
-    write_desks()
+    write_closes(closes_csv("ACME BOLT CORE DYNE"))
     prints = """
       instrument,time,price,trade_id,action
       ACME,2027-01-07T16:20:00-05:00,,3,cancel
@@ -138,7 +105,8 @@ test "a cancelled trade counts as never printed" {
       ZED,2027-01-07T15:01:00-05:00,,1,cancel
 
       """
-    expect reconcile(prints) == CommandResult {
+    write_prints(prints)
+    expect reconcile(:dry_run) == CommandResult {
       stdout: """
         Closing prices for 2027-01-07: 4 exceptions
         Trades: 10, cancelled: 5, corrected: 0, excluded: 0
@@ -162,8 +130,7 @@ test "a cancelled trade counts as never printed" {
 
 test "a correction with no corrected time replaces a trade's price, and not its time or its row" {
   with_tool(() => {
-    write_closes("ACME BOLT CORE DYNE EDGE")
-    write_desks()
+    write_closes(closes_csv("ACME BOLT CORE DYNE EDGE"))
     prints = """
       instrument,time,price,trade_id,action
       ACME,2027-01-07T16:30:00-05:00,100.05,1,correct
@@ -184,7 +151,8 @@ test "a correction with no corrected time replaces a trade's price, and not its 
       EDGE,2027-01-07T15:59:20-05:00,100.01,2,correct
 
       """
-    expect reconcile(prints) == CommandResult {
+    write_prints(prints)
+    expect reconcile(:dry_run) == CommandResult {
       stdout: """
         Closing prices for 2027-01-07: 5 exceptions
         Trades: 8, cancelled: 1, corrected: 4, excluded: 0
@@ -209,8 +177,8 @@ test "a correction with no corrected time replaces a trade's price, and not its 
 
 test "a correction replaces a trade's whole condition" {
   with_tool(() => {
-    write_closes("ACME BOLT CORE")
-    write_desks(`["I", "Z"]`)
+    write_closes(closes_csv("ACME BOLT CORE"))
+    write_desks(desks_json(`["I", "Z"]`))
     prints = """
       instrument,time,price,condition,trade_id,action
       ACME,2027-01-07T15:58:00-05:00,100.00,@,1,
@@ -223,7 +191,8 @@ test "a correction replaces a trade's whole condition" {
       CORE,2027-01-07T16:15:00-05:00,,,1,cancel
 
       """
-    expect reconcile(prints) == CommandResult {
+    write_prints(prints)
+    expect reconcile(:dry_run) == CommandResult {
       stdout: """
         Closing prices for 2027-01-07: 3 exceptions
         Trades: 5, cancelled: 1, corrected: 2, excluded: 1
@@ -249,10 +218,10 @@ const first_trade = "ACME,2027-01-07T15:58:00-05:00,100.00,T1,\n"
 
 test "a cancel's price isn't read, and spaces around an ID, an action or a column don't count" {
   with_tool(() => {
-    write_closes("ACME")
-    write_desks()
+    write_closes(closes_csv("ACME"))
     cancel = "ACME,2027-01-08T09:00:00Z,n/a, T1 , cancel \n"
-    run = reconcile(header.replace(",", " , ") + first_trade + cancel)
+    write_prints(header.replace(",", " , ") + first_trade + cancel)
+    run = reconcile(:dry_run)
     expect run.stdout.contains("\nTrades: 1, cancelled: 1, corrected: 0, excluded: 0\n")
     expect run.stdout.contains("\nACME        only_in_closes")
   })
@@ -260,8 +229,7 @@ test "a cancel's price isn't read, and spaces around an ID, an action or a colum
 
 test "a mistake in an amendment, or an ID that's used twice, stops the run" {
   with_tool(() => {
-    write_closes("ACME")
-    write_desks()
+    write_closes(closes_csv("ACME"))
     for (cells, message) in [
       ("100.03,T1,", "ACME has an earlier trade with the same trade_id"),
       ("100.03,T1,bust", "action: must be blank, cancel or correct"),
@@ -275,34 +243,36 @@ test "a mistake in an amendment, or an ID that's used twice, stops the run" {
       (",T2,", "price: is empty, but must be a number with at most 8 decimal places"),
     ] {
       row = "ACME,2027-01-07T15:59:00-05:00,{cells}\n"
-      expect_refused(header + first_trade + row, "prints.csv: line 3: {message}")
+      expect_refused("prints.csv", header + first_trade + row, "line 3: {message}")
     }
 
     expect_refused(
+      "prints.csv",
       "{header}{first_trade}ACME,16:10,,T1,cancel\n",
-      "prints.csv: line 3: time: must be a date and time, such as 2026-01-02T03:04:05Z",
+      "line 3: time: must be a date and time, such as 2026-01-02T03:04:05Z",
     )
   })
 }
 
 test "an action column needs a trade_id column, which isn't read without one" {
   with_tool(() => {
-    write_closes("ACME")
-    write_desks()
+    write_closes(closes_csv("ACME"))
     expect_refused(
+      "prints.csv",
       "instrument,time,price,action\n",
-      "prints.csv: the header has no column named trade_id, which an action column needs",
+      "the header has no column named trade_id, which an action column needs",
     )
 
-    run = reconcile(header.replace("action", "note") + first_trade + first_trade)
+    write_prints(header.replace("action", "note") + first_trade + first_trade)
+    run = reconcile(:dry_run)
     expect run.exit_code == 0 and run.stdout.lines()[1] == ""
   })
 }
 
 test "any trade shows that the file is the trading day's, and no amendment does" {
   with_tool(() => {
-    write_closes("ACME")
-    write_desks(`["I"]`)
+    write_closes(closes_csv("ACME"))
+    write_desks(desks_json(`["I"]`))
     yesterdays = """
       instrument,time,price,trade_id,action,condition
       ACME,2027-01-06T15:59:00-05:00,100.03,1,,
@@ -310,38 +280,33 @@ test "any trade shows that the file is the trading day's, and no amendment does"
       ACME,2027-01-07T00:10:00-05:00,100.00,2,cancel,
 
       """
-    expect reconcile(yesterdays) == CommandResult {
-      exit_code: 2,
-      stderr: "reconcile: prints.csv: no print is dated on the trading day, 2027-01-07. "
-        + "If you know that the file is right, pass --accept-incomplete\n",
-    }
+    expect_incomplete("prints.csv", yesterdays, "no print is dated on the trading day, 2027-01-07")
 
     cancelled_or_excluded = each("2,,", "3,,I")
-    expect reconcile(
-      "{yesterdays}ACME,2027-01-07T00:05:00-05:00,1,{cancelled_or_excluded}\n"
-    ).exit_code == 0
+    write_prints("{yesterdays}ACME,2027-01-07T00:05:00-05:00,1,{cancelled_or_excluded}\n")
+    expect reconcile(:dry_run).exit_code == 0
   })
 }
 
 test "an action column is counted even if there are no rows" {
   with_tool(() => {
-    write_closes("ACME")
-    write_desks()
-    expect reconcile(header, "--dry-run --accept-incomplete").stdout.lines()[1]
+    write_closes(closes_csv("ACME"))
+    write_prints(header)
+    expect reconcile(:dry_run, "--accept-incomplete").stdout.lines()[1]
       == "Trades: 0, cancelled: 0, corrected: 0, excluded: 0"
   })
 }
 
 test "an instrument with amendments of unknown trades gets one exception for them" {
   with_tool(() => {
-    write_closes("ACME BOLT CORE")
+    write_closes(closes_csv("ACME BOLT CORE"))
     desks = """
       \{"name": "equities", "address": "equities@firm.example", "tolerance_ticks": 2,
         "rule": "instrument in ('ACME', 'BOLT')"},
       \{"name": "control", "address": "control@firm.example", "tolerance_ticks": 5,
         "rule": "kind = 'unmatched_amendment' and instrument != 'ZED'"}
       """
-    write_desks(desks: desks)
+    write_desks(desks_json(desks: desks))
     prints = """
       instrument,time,price,trade_id,action
       ACME,2027-01-07T15:59:00-05:00,100.03,A1,
@@ -353,7 +318,8 @@ test "an instrument with amendments of unknown trades gets one exception for the
       ZED,2027-01-07T15:00:00-05:00,,9,cancel
 
       """
-    expect reconcile(prints) == CommandResult {
+    write_prints(prints)
+    expect reconcile(:dry_run) == CommandResult {
       stdout: """
         Closing prices for 2027-01-07: 6 exceptions
         Trades: 2, cancelled: 0, corrected: 0, excluded: 0
@@ -378,25 +344,17 @@ test "an instrument with amendments of unknown trades gets one exception for the
     }
 
     // The mail names the new kind, and a rerun finds its rows in the record.
-    expect reconcile(prints, "").exit_code == 0 and reconcile(prints, "").exit_code == 0
+    expect reconcile(:real_run).exit_code == 0 and reconcile(:real_run).exit_code == 0
     expect mails() is [_, control] and control.contains("Amendment of an unknown trade")
     expect mails()[1].contains("\nCORE,unmatched_amendment,100.00,100.00,0,")
   })
 }
 
-// Each word is an instrument and its close.
-fn write_priced_closes(closes: Str) {
-  rows = closes.words().map(close => "{close},0.01,2027-01-07T16:00:00-05:00\n")
-  write_file("closes.csv", "instrument,close,tick_size,auction_time\n{rows.join("")}")
-}
-
-// The closes of the tests of corrected times.
-fn write_three_closes() { write_priced_closes("ACME,100.00 BOLT,25.50 CORE,40.00") }
+const three_closes = closes_csv("ACME,100.00 BOLT,25.50 CORE,40.00")
 
 test "a corrected time decides which trade is the last sale" {
   with_tool(() => {
-    write_three_closes()
-    write_desks()
+    write_closes(three_closes)
     prints = """
       instrument,time,price,condition,trade_id,action,corrected_time
       ACME,2027-01-07T15:58:00-05:00,100.01,@,1,,
@@ -409,7 +367,8 @@ test "a corrected time decides which trade is the last sale" {
       CORE,2027-01-07T15:59:00-05:00,40.00,@,2,,
 
       """
-    expect reconcile(prints) == CommandResult {
+    write_prints(prints)
+    expect reconcile(:dry_run) == CommandResult {
       stdout: """
         Closing prices for 2027-01-07: 1 exception
         Trades: 5, cancelled: 0, corrected: 3, excluded: 0
@@ -430,8 +389,7 @@ test "a corrected time decides which trade is the last sale" {
 
 test "a corrected time, at any offset and on any day, decides whether a last sale is stale" {
   with_tool(() => {
-    write_three_closes()
-    write_desks()
+    write_closes(three_closes)
     prints = """
       instrument,time,price,condition,trade_id,action,corrected_time
       ACME,2027-01-07T15:59:00-05:00,100.00,@,1,,
@@ -442,7 +400,8 @@ test "a corrected time, at any offset and on any day, decides whether a last sal
       CORE,2027-01-07T16:10:00-05:00,40.00,@,1,correct,2027-01-06T15:59:00-05:00
 
       """
-    expect reconcile(prints) == CommandResult {
+    write_prints(prints)
+    expect reconcile(:dry_run) == CommandResult {
       stdout: """
         Closing prices for 2027-01-07: 2 exceptions
         Trades: 3, cancelled: 0, corrected: 3, excluded: 0
@@ -464,8 +423,7 @@ test "a corrected time, at any offset and on any day, decides whether a last sal
 
 test "the winning correction goes by time and then by row, and only its corrected time counts" {
   with_tool(() => {
-    write_three_closes()
-    write_desks()
+    write_closes(three_closes)
     prints = """
       instrument,time,price,condition,trade_id,action,corrected_time
       ACME,2027-01-07T15:50:00-05:00,100.00,@,1,,
@@ -479,7 +437,8 @@ test "the winning correction goes by time and then by row, and only its correcte
       CORE,2027-01-07T16:10:00-05:00,40.10,@,1,correct,2027-01-07T15:53:00-05:00
 
       """
-    expect reconcile(prints) == CommandResult {
+    write_prints(prints)
+    expect reconcile(:dry_run) == CommandResult {
       stdout: """
         Closing prices for 2027-01-07: 3 exceptions
         Trades: 3, cancelled: 0, corrected: 3, excluded: 0
@@ -502,8 +461,7 @@ test "the winning correction goes by time and then by row, and only its correcte
 
 test "a trade that's given another time keeps its row for ties, and may be moved to the auction" {
   with_tool(() => {
-    write_three_closes()
-    write_desks()
+    write_closes(three_closes)
     prints = """
       instrument,time,price,condition,trade_id,action,corrected_time
       ACME,2027-01-07T15:00:00-05:00,100.50,@,1,,
@@ -516,7 +474,8 @@ test "a trade that's given another time keeps its row for ties, and may be moved
       CORE,2027-01-07T16:10:00-05:00,40.00,@,1,correct,2027-01-07T16:00:00-05:00
 
       """
-    expect reconcile(prints) == CommandResult {
+    write_prints(prints)
+    expect reconcile(:dry_run) == CommandResult {
       stdout: """
         Closing prices for 2027-01-07: 3 exceptions
         Trades: 5, cancelled: 0, corrected: 3, excluded: 0
@@ -539,8 +498,8 @@ test "a trade that's given another time keeps its row for ties, and may be moved
 
 test "a corrected time isn't read on a trade or a cancel, and revives no trade" {
   with_tool(() => {
-    write_three_closes()
-    write_desks(`["I"]`)
+    write_closes(three_closes)
+    write_desks(desks_json(`["I"]`))
     prints = """
       instrument,time,price,condition,trade_id,action,corrected_time
       ACME,2027-01-07T15:55:00-05:00,100.10,@,1,,n/a
@@ -554,7 +513,8 @@ test "a corrected time isn't read on a trade or a cancel, and revives no trade" 
       CORE,2027-01-07T16:10:00-05:00,41.00,@,9,correct,2027-01-07T15:59:00-05:00
 
       """
-    expect reconcile(prints) == CommandResult {
+    write_prints(prints)
+    expect reconcile(:dry_run) == CommandResult {
       stdout: """
         Closing prices for 2027-01-07: 3 exceptions
         Trades: 5, cancelled: 1, corrected: 1, excluded: 1
@@ -579,8 +539,7 @@ const timed_header = "instrument,time,price,condition,trade_id,action,corrected_
 
 test "a trade that was printed at or after the auction isn't the last sale, whatever time it's given" {
   with_tool(() => {
-    write_closes("ACME BOLT")
-    write_desks()
+    write_closes(closes_csv("ACME BOLT"))
     late = each("16:00:00", "16:01:00")
     rows = """
       ACME,2027-01-07T15:58:00-05:00,100.03,@,1,,
@@ -590,7 +549,8 @@ test "a trade that was printed at or after the auction isn't the last sale, what
       BOLT,2027-01-07T16:10:00-05:00,100.00,@,1,correct,2027-01-07T15:59:00-05:00
 
       """
-    expect reconcile(timed_header + rows) == CommandResult {
+    write_prints(timed_header + rows)
+    expect reconcile(:dry_run) == CommandResult {
       stdout: """
         Closing prices for 2027-01-07: 4 exceptions
         Trades: 3, cancelled: 0, corrected: 2, excluded: 0
@@ -614,8 +574,7 @@ test "a trade that was printed at or after the auction isn't the last sale, what
 
 test "the mail shows the corrected time, and spaces around it or its column's name don't count" {
   with_tool(() => {
-    write_closes("ACME BOLT")
-    write_desks()
+    write_closes(closes_csv("ACME BOLT"))
     rows = """
       ACME,2027-01-07T14:59:00-05:00,100.00,@,1,,
       ACME,2027-01-07T16:10:00-05:00,100.03,@,1,correct, 2027-01-07T15:59:00.25-05:00\t
@@ -623,7 +582,8 @@ test "the mail shows the corrected time, and spaces around it or its column's na
       BOLT,2027-01-07T16:10:00-05:00,100.04,@,1,correct,{each(" ", `""`)}
 
       """
-    expect reconcile(timed_header.replace(",", " , ") + rows, "").exit_code == 0
+    write_prints(timed_header.replace(",", " , ") + rows)
+    expect reconcile(:real_run).exit_code == 0
     expect mails() is [mail]
       and mail.contains("\nACME,far_from_close,100.00,100.03,3,2027-01-07T20:59:00.25Z,")
       and mail.contains("\nBOLT,far_from_close,100.00,100.04,4,2027-01-07T20:58:00Z,")
@@ -632,15 +592,15 @@ test "the mail shows the corrected time, and spaces around it or its column's na
 
 test "with no action column, corrected times aren't read" {
   with_tool(() => {
-    write_closes("ACME")
-    write_desks()
+    write_closes(closes_csv("ACME"))
     prints = """
       instrument,time,price,corrected_time
       ACME,2027-01-07T15:59:00-05:00,100.10,2027-01-07T10:00:00-05:00
       ACME,2027-01-07T15:58:00-05:00,100.00,n/a
 
       """
-    expect reconcile(prints) == CommandResult {
+    write_prints(prints)
+    expect reconcile(:dry_run) == CommandResult {
       stdout: """
         Closing prices for 2027-01-07: 1 exception
 
@@ -660,8 +620,7 @@ test "with no action column, corrected times aren't read" {
 
 test "an unreadable corrected time stops the run, even if its correction loses or has no trade" {
   with_tool(() => {
-    write_closes("ACME")
-    write_desks()
+    write_closes(closes_csv("ACME"))
     unreadable_time = "corrected_time: must be a date and time, such as 2026-01-02T03:04:05Z"
     for (cells, message) in [
       ("100.00,@,1,correct,15:58", unreadable_time),
@@ -675,46 +634,46 @@ test "an unreadable corrected time stops the run, even if its correction loses o
         ACME,2027-01-07T16:20:00-05:00,100.00,@,1,correct,2027-01-07T15:58:00-05:00
 
         """
-      expect_refused(timed_header + rows, "prints.csv: line 3: {message}")
+      expect_refused("prints.csv", timed_header + rows, "line 3: {message}")
     }
   })
 }
 
 test "only a trade's own time shows that the file is the trading day's" {
   with_tool(() => {
-    write_closes("ACME")
-    write_desks()
+    write_closes(closes_csv("ACME"))
     moved_to_today = """
       ACME,2027-01-06T15:59:00-05:00,100.00,@,1,,
       ACME,2027-01-07T09:00:00-05:00,100.00,@,1,correct,2027-01-07T08:59:00-05:00
 
       """
-    expect reconcile(timed_header + moved_to_today) == CommandResult {
-      exit_code: 2,
-      stderr: "reconcile: prints.csv: no print is dated on the trading day, 2027-01-07. "
-        + "If you know that the file is right, pass --accept-incomplete\n",
-    }
+    expect_incomplete(
+      "prints.csv",
+      timed_header + moved_to_today,
+      "no print is dated on the trading day, 2027-01-07",
+    )
 
     moved_to_yesterday = """
       ACME,2027-01-07T08:59:00-05:00,100.00,@,1,,
       ACME,2027-01-07T09:00:00-05:00,100.00,@,1,correct,2027-01-06T15:59:00-05:00
 
       """
-    expect reconcile(timed_header + moved_to_yesterday).exit_code == 0
+    write_prints(timed_header + moved_to_yesterday)
+    expect reconcile(:dry_run).exit_code == 0
   })
 }
 
 test "a trade that's corrected to before its auction doesn't vanish" {
   with_tool(() => {
-    write_closes("ACME")
-    write_desks()
+    write_closes(closes_csv("ACME"))
     rows = """
       ACME,2027-01-07T15:58:00-05:00,100.00,@,1,,
       ACME,2027-01-07T16:05:00-05:00,101.00,@,2,,
       ACME,2027-01-07T16:10:00-05:00,101.00,@,2,correct,2027-01-07T15:59:00-05:00
 
       """
-    expect reconcile(timed_header + rows).stdout.contains(
+    write_prints(timed_header + rows)
+    expect reconcile(:dry_run).stdout.contains(
       "\nACME        moved_before_auction  100.00     100.00      0  2027-01-07T20:58:00Z  equities\n"
     )
   })
@@ -722,14 +681,14 @@ test "a trade that's corrected to before its auction doesn't vanish" {
 
 test "an instrument with a trade that's moved to before its auction gets one exception for that" {
   with_tool(() => {
-    write_priced_closes("ACME,100.00 BOLT,25.50 CORE,40.00 DUNE,10.00 ECHO,60.00")
+    write_closes(closes_csv("ACME,100.00 BOLT,25.50 CORE,40.00 DUNE,10.00 ECHO,60.00"))
     desks = """
       \{"name": "equities", "address": "equities@firm.example", "tolerance_ticks": 2,
         "rule": "kind != 'moved_before_auction'"},
       \{"name": "control", "address": "control@firm.example", "tolerance_ticks": 500,
         "rule": "kind = 'moved_before_auction' and instrument != 'ECHO'"}
       """
-    write_desks(`["I"]`, desks)
+    write_desks(desks_json(`["I"]`, desks))
     prints = """
       instrument,time,price,condition,trade_id,action,corrected_time
       ACME,2027-01-07T15:58:00-05:00,100.00,@,1,,
@@ -755,7 +714,8 @@ test "an instrument with a trade that's moved to before its auction gets one exc
       ECHO,2027-01-07T15:58:00-05:00,60.05,@,1,,
 
       """
-    expect reconcile(prints) == CommandResult {
+    write_prints(prints)
+    expect reconcile(:dry_run) == CommandResult {
       stdout: """
         Closing prices for 2027-01-07: 5 exceptions
         Trades: 12, cancelled: 1, corrected: 7, excluded: 1
@@ -779,7 +739,7 @@ test "an instrument with a trade that's moved to before its auction gets one exc
     }
 
     // The mail counts the new kind, and a rerun finds its rows in the record.
-    expect reconcile(prints, "").exit_code == 0 and reconcile(prints, "").exit_code == 0
+    expect reconcile(:real_run).exit_code == 0 and reconcile(:real_run).exit_code == 0
     expect mails() is [_, control] and control.contains("Trade moved to before the auction      2")
     expect mails()[1].contains("\nACME,moved_before_auction,100.00,100.00,0,2027-01-07T20:58:00Z,")
   })
@@ -787,8 +747,7 @@ test "an instrument with a trade that's moved to before its auction gets one exc
 
 test "a column headed Action cancels trades" {
   with_tool(() => {
-    write_closes("ACME")
-    write_desks()
+    write_closes(closes_csv("ACME"))
     prints = """
       instrument,time,price,trade_id,Action
       ACME,2027-01-07T15:58:00-05:00,101.00,1,
@@ -796,7 +755,8 @@ test "a column headed Action cancels trades" {
       ACME,2027-01-07T16:10:00-05:00,100.00,2,cancel
 
       """
-    expect reconcile(prints) == CommandResult {
+    write_prints(prints)
+    expect reconcile(:dry_run) == CommandResult {
       stdout: """
         Closing prices for 2027-01-07: 1 exception
         Trades: 2, cancelled: 1, corrected: 0, excluded: 0
@@ -814,8 +774,9 @@ test "a column headed Action cancels trades" {
     }
 
     expect_refused(
+      "prints.csv",
       prints.replace("cancel", "Cancel"),
-      "prints.csv: line 4: action: must be blank, cancel or correct",
+      "line 4: action: must be blank, cancel or correct",
     )
   })
 }
@@ -823,11 +784,10 @@ test "a column headed Action cancels trades" {
 test "any column of either file may have capitals, even below blank lines" {
   with_tool(() => {
     start = each("", "\u{feff}", "\n\r\n")
-    write_file(
-      "closes.csv",
-      "{start}Instrument,CLOSE,Tick_Size,Auction_Time\nACME,100.00,0.01,2027-01-07T16:00:00-05:00\n",
+    write_closes(
+      "{start}Instrument,CLOSE,Tick_Size,Auction_Time\nACME,100.00,0.01,2027-01-07T16:00:00-05:00\n"
     )
-    write_desks(`["I"]`)
+    write_desks(desks_json(`["I"]`))
     prints = """
       {start}INSTRUMENT,Time,Price,Condition,Trade_ID,action,Corrected_Time,Venue
       ACME,2027-01-07T15:58:00-05:00,101.00,@,1,,,"X ""1"", east"
@@ -836,7 +796,8 @@ test "any column of either file may have capitals, even below blank lines" {
       ACME,2027-01-07T16:10:00-05:00,100.00,@,2,correct,2027-01-07T10:59:00-05:00,X
 
       """
-    expect reconcile(prints) == CommandResult {
+    write_prints(prints)
+    expect reconcile(:dry_run) == CommandResult {
       stdout: """
         Closing prices for 2027-01-07: 1 exception
         Trades: 3, cancelled: 0, corrected: 1, excluded: 1
@@ -857,28 +818,27 @@ test "any column of either file may have capitals, even below blank lines" {
 
 test "two columns whose names differ only in their capitals stop the run" {
   with_tool(() => {
-    write_closes("ACME")
-    write_desks()
+    write_closes(closes_csv("ACME"))
     columns = each("action,Action", "venue,VENUE")
     expect_refused(
+      "prints.csv",
       "instrument,time,price,trade_id,{columns}\nACME,2027-01-07T15:59:00-05:00,101.00,1,,buy\n",
-      "prints.csv: line 1: two columns have the same name",
+      "line 1: two columns have the same name",
     )
   })
 }
 
 test "a rule with an empty list of kinds stops the run, and one of instruments doesn't" {
   with_tool(() => {
-    write_closes("ACME")
-    prints = "instrument,time,price\nACME,2027-01-07T15:59:00-05:00,101.00\n"
-    write_desks(
-      desks: one_desk.replace("true", each("kind in ()", "instrument = 'ACME' and kind in ()"))
-    )
-    run = reconcile(prints, each("", "--dry-run"))
+    write_closes(closes_csv("ACME"))
+    write_prints("instrument,time,price\nACME,2027-01-07T15:59:00-05:00,101.00\n")
+    rule = each("kind in ()", "instrument = 'ACME' and kind in ()")
+    write_desks(desks_json(desks: one_desk.replace("true", rule)))
+    run = reconcile(each(Mode.all))
     expect run.exit_code == 2 and run.stdout == "" and mails().is_empty()
     expect run.stderr.starts_with("reconcile: desks.json: the rule of equities: ")
 
-    write_desks(desks: one_desk.replace("true", "instrument in ()"))
-    expect reconcile(prints).exit_code == 0
+    write_desks(desks_json(desks: one_desk.replace("true", "instrument in ()")))
+    expect reconcile(:dry_run).exit_code == 0
   })
 }
