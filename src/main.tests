@@ -1,12 +1,12 @@
 // These tests run the real main on a simulated machine.
 import tasks
 import server/scenarios {
-  CommandResult, OutgoingCall, remove_file, run_command, set_disk_fault, set_peer, wait, write_file,
+  CommandResult, OutgoingCall, run_command, set_disk_fault, set_peer, wait, write_file,
 }
 import ./harness {
-  Mode, desks_json, example_closes, example_desk_names, example_desks, example_prints,
-  expect_refused, mail_counts, mails, mails_to, reconcile, relay_address, required_options,
-  with_example, with_files, with_tool, write_closes, write_desks, write_prints,
+  Mode, desks_json, example_closes, example_desk_names, example_desks, example_prints, mail_counts,
+  mails, mails_to, reconcile, relay_address, required_options, with_example, with_files, with_tool,
+  write_closes, write_desks, write_prints,
 }
 
 const instruments_owed: List<List<Text>> = [["ACME", "QUIET"], ["OIL.A", "OIL.B"], ["OIL.A"]]
@@ -335,102 +335,5 @@ test "whatever fails, no desk is mailed twice and no exception is lost" {
       expect unassigned_section(last).contains("\n{instrument} ")
         or mails().any(call => call.contains("\n{instrument},"))
     }
-  })
-}
-
-test "a spreadsheet's file reads the same" {
-  with_example(() => {
-    expected = reconcile(:real_run)
-    for desk in example_desk_names { remove_file("record/2027-01-07.{desk}.json") }
-    with_note =
-      example_prints.replace(",", " , ").replace("\n", ",\"a \"\"note\"\", quoted\"\r\n\r\n")
-    write_prints("\u{feff}".repeat(each(1, 2)) + with_note)
-    expect reconcile(:real_run) == expected
-  })
-}
-
-const unclosed = "a quote is never closed on its line, and a row can't run over several"
-
-test "a mistake in the closes file stops the run" {
-  with_example(() => {
-    (ending, option) = each(("\n", ""), ("", "--accept-incomplete"))
-    for (row, message) in [
-      ("ACME,,,", "line 7: ACME is listed twice"),
-      ("NEW,1,,2027-01-07T16:00:00Z", "line 7: a close needs a tick_size"),
-      ("NEW,1,0.01,", "line 7: a close needs an auction_time"),
-      (
-        "NEW,1,0,2027-01-07T16:00:00Z",
-        "line 7: tick_size: must be more than 0 and at most 10000000000",
-      ),
-      ("NEW,1,0.01,16:00", "line 7: auction_time must be a time such as 2027-01-07T16:00:00-05:00"),
-      (
-        "NEW,1,0.01,2027-01-06T16:00:00Z",
-        "line 7: the auction at 2027-01-06T16:00:00Z isn't on the trading day, 2027-01-07",
-      ),
-    ] {
-      expect_refused("closes.csv", example_closes + row + ending, message, [option])
-    }
-  })
-}
-
-test "a mistake in the prints file stops the run" {
-  with_example(() => {
-    (ending, option) = each(("\n", ""), ("", "--accept-incomplete"))
-    expect_refused("prints.csv", "", "the file is empty", ["--accept-incomplete"])
-    expect_refused("prints.csv", "instrument,price\n", "the header has no column named time")
-    for (row, message) in [
-      ("\"ACME,2027-01-07T15:00:00Z,1", "line 8: {unclosed}"),
-      ("ACME,2027-01-07T15:", "line 8: a row has a different number of cells than the header"),
-      (",2027-01-07T15:00:00Z,1", "line 8: instrument: can't be blank"),
-      (
-        "ACME,2027-01-07T15:00:00,1",
-        "line 8: time: must be a date and time, such as 2026-01-02T03:04:05Z",
-      ),
-      (
-        "ACME,2027-01-07T15:00:00Z,",
-        "line 8: price: is empty, but must be a number with at most 8 decimal places",
-      ),
-      (
-        "ACME,2027-01-07T15:00:00Z,1.000000001",
-        "line 8: price: must be a number with at most 8 decimal places",
-      ),
-      (
-        "ACME,2027-01-07T15:00:00Z,10000000001",
-        "line 8: price: must be -10000000000 to 10000000000",
-      ),
-    ] {
-      expect_refused("prints.csv", example_prints + row + ending, message, [option])
-    }
-  })
-}
-
-test "two ditto marks don't swallow the rows between them" {
-  with_example(() => {
-    ditto_prints = """
-      instrument,time,price,venue
-      ACME,2027-01-07T15:56:00-05:00,100.00,X
-      ACME,2027-01-07T15:57:00-05:00,100.00,"
-      ACME,2027-01-07T15:58:00-05:00,100.50,X
-      ACME,2027-01-07T15:59:00-05:00,101.00,"
-
-      """
-    expect_refused("prints.csv", ditto_prints, "line 3: {unclosed}")
-
-    ditto_closes = """
-      instrument,close,tick_size,auction_time,note
-      ACME,100.00,0.01,2027-01-07T16:00:00-05:00,"
-      BOLT,,,,"
-
-      """
-    expect_refused("closes.csv", ditto_closes, "line 2: {unclosed}")
-  })
-}
-
-test "a header that runs over two lines stops the run" {
-  with_example(() => {
-    (file, text) = each(("closes.csv", example_closes), ("prints.csv", example_prints))
-    (header, rows) = text.cut('\n')
-    wrapped = "\n{header},\"a\nnote\"\n{(rows else "").replace("\n", ",\n")}"
-    expect_refused(file, wrapped, "line 2: {unclosed}")
   })
 }

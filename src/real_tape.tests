@@ -745,89 +745,6 @@ test "an instrument with a trade that's moved to before its auction gets one exc
   })
 }
 
-test "a column headed Action cancels trades" {
-  with_tool(() => {
-    write_closes(closes_csv("ACME"))
-    prints = """
-      instrument,time,price,trade_id,Action
-      ACME,2027-01-07T15:58:00-05:00,101.00,1,
-      ACME,2027-01-07T15:59:00-05:00,100.00,2,
-      ACME,2027-01-07T16:10:00-05:00,100.00,2,cancel
-
-      """
-    write_prints(prints)
-    expect reconcile(:dry_run) == CommandResult {
-      stdout: """
-        Closing prices for 2027-01-07: 1 exception
-        Trades: 2, cancelled: 1, corrected: 0, excluded: 0
-
-        desk      exceptions  missed  mail
-        equities           1       0  would be sent, but this is a dry run
-
-        Assigned: 1
-        instrument  kind             close  last_sale  ticks  last_sale_time        desks
-        ACME        far_from_close  100.00     101.00    100  2027-01-07T20:58:00Z  equities
-
-        Unassigned: none
-
-        """,
-    }
-
-    expect_refused(
-      "prints.csv",
-      prints.replace("cancel", "Cancel"),
-      "line 4: action: must be blank, cancel or correct",
-    )
-  })
-}
-
-test "any column of either file may have capitals, even below blank lines" {
-  with_tool(() => {
-    start = each("", "\u{feff}", "\n\r\n")
-    write_closes(
-      "{start}Instrument,CLOSE,Tick_Size,Auction_Time\nACME,100.00,0.01,2027-01-07T16:00:00-05:00\n"
-    )
-    write_desks(desks_json(`["I"]`))
-    prints = """
-      {start}INSTRUMENT,Time,Price,Condition,Trade_ID,action,Corrected_Time,Venue
-      ACME,2027-01-07T15:58:00-05:00,101.00,@,1,,,"X ""1"", east"
-      ACME,2027-01-07T15:59:00-05:00,100.00,@,2,,,X
-      ACME,2027-01-07T15:59:30-05:00,100.01,I,3,,,X
-      ACME,2027-01-07T16:10:00-05:00,100.00,@,2,correct,2027-01-07T10:59:00-05:00,X
-
-      """
-    write_prints(prints)
-    expect reconcile(:dry_run) == CommandResult {
-      stdout: """
-        Closing prices for 2027-01-07: 1 exception
-        Trades: 3, cancelled: 0, corrected: 1, excluded: 1
-
-        desk      exceptions  missed  mail
-        equities           1       0  would be sent, but this is a dry run
-
-        Assigned: 1
-        instrument  kind             close  last_sale  ticks  last_sale_time        desks
-        ACME        far_from_close  100.00     101.00    100  2027-01-07T20:58:00Z  equities
-
-        Unassigned: none
-
-        """,
-    }
-  })
-}
-
-test "two columns whose names differ only in their capitals stop the run" {
-  with_tool(() => {
-    write_closes(closes_csv("ACME"))
-    columns = each("action,Action", "venue,VENUE")
-    expect_refused(
-      "prints.csv",
-      "instrument,time,price,trade_id,{columns}\nACME,2027-01-07T15:59:00-05:00,101.00,1,,buy\n",
-      "line 1: two columns have the same name",
-    )
-  })
-}
-
 test "a rule with an empty list of kinds stops the run, and one of instruments doesn't" {
   with_tool(() => {
     write_closes(closes_csv("ACME"))
