@@ -1,14 +1,15 @@
 // Files that may be cut off, or be another day's, mustn't use up a desk's one mail.
 import server/scenarios { CommandResult, write_file }
 import ./harness {
-  closes_csv, expect_incomplete, expect_refused, mails, reconcile, with_tool, write_closes,
-  write_prints,
+  closes_csv, desks_json, expect_incomplete, expect_refused, mails, reconcile, with_tool,
+  write_closes, write_desks, write_prints,
 }
 
 const closes = closes_csv("ACME")
 const prints_header = "instrument,time,price\n"
 const prints = "{prints_header}ACME,2027-01-07T15:59:58-05:00,100.03\n"
 const yesterdays_prints = "{prints_header}ACME,2027-01-06T15:59:58-05:00,100.03\n"
+const wrong_day = "no print is dated on the trading day, 2027-01-07"
 
 with scenarios
 
@@ -22,11 +23,7 @@ test "an incomplete file is refused, and the desk's one mail is left for the who
     write_closes(closes)
     expect_incomplete("prints.csv", prints.trim_suffix("0.03\n"), cut_off)
     expect_incomplete("prints.csv", prints_header, "the file has no rows")
-    expect_incomplete(
-      "prints.csv",
-      yesterdays_prints,
-      "no print is dated on the trading day, 2027-01-07",
-    )
+    expect_incomplete("prints.csv", yesterdays_prints, wrong_day)
 
     write_prints(prints)
     expect reconcile(:real_run).exit_code == 0
@@ -89,6 +86,46 @@ test "one print dated on the trading day is enough, even if it's late and the ne
 
         """,
     }
+  })
+}
+
+test "any trade shows that the file is the trading day's, and no amendment does" {
+  with_tool(() => {
+    write_closes(closes)
+    write_desks(desks_json(`["I"]`))
+    yesterdays = """
+      instrument,time,price,trade_id,action,condition
+      ACME,2027-01-06T15:59:00-05:00,100.03,1,,
+      ACME,2027-01-07T00:10:00-05:00,100.00,1,correct,
+      ACME,2027-01-07T00:10:00-05:00,100.00,2,cancel,
+
+      """
+    expect_incomplete("prints.csv", yesterdays, wrong_day)
+
+    cancelled_or_excluded = each("2,,", "3,,I")
+    write_prints("{yesterdays}ACME,2027-01-07T00:05:00-05:00,1,{cancelled_or_excluded}\n")
+    expect reconcile(:dry_run).exit_code == 0
+  })
+}
+
+test "only a trade's own time shows that the file is the trading day's" {
+  with_tool(() => {
+    write_closes(closes)
+    header = "instrument,time,price,condition,trade_id,action,corrected_time\n"
+    moved_to_today = """
+      ACME,2027-01-06T15:59:00-05:00,100.00,@,1,,
+      ACME,2027-01-07T09:00:00-05:00,100.00,@,1,correct,2027-01-07T08:59:00-05:00
+
+      """
+    expect_incomplete("prints.csv", header + moved_to_today, wrong_day)
+
+    moved_to_yesterday = """
+      ACME,2027-01-07T08:59:00-05:00,100.00,@,1,,
+      ACME,2027-01-07T09:00:00-05:00,100.00,@,1,correct,2027-01-06T15:59:00-05:00
+
+      """
+    write_prints(header + moved_to_yesterday)
+    expect reconcile(:dry_run).exit_code == 0
   })
 }
 

@@ -1,3 +1,8 @@
+import server/scenarios
+import ./harness {
+  Mode, closes_csv, desks_json, mails, one_desk, reconcile, with_tool, write_closes, write_desks,
+  write_prints,
+}
 import ./samples { finding }
 
 fn picks(rule: Str, instrument: Str, kind: Kind) -> Bool {
@@ -105,4 +110,20 @@ test "so is a list of kinds, however long" (kinds: List<Kind>) {
 test "a test that reads the instrument, or no field, needn't be one that anything passes" {
   rule = each("instrument in ()", "instrument < instrument", "kind = instrument", "'a' in ()")
   expect not picks(rule, "ACME", each(Kind.all))
+}
+
+test "a rule with an empty list of kinds stops the run, and one of instruments doesn't"
+    with scenarios {
+  with_tool(() => {
+    write_closes(closes_csv("ACME"))
+    write_prints("instrument,time,price\nACME,2027-01-07T15:59:00-05:00,101.00\n")
+    rule = each("kind in ()", "instrument = 'ACME' and kind in ()")
+    write_desks(desks_json(desks: one_desk.replace("true", rule)))
+    run = reconcile(each(Mode.all))
+    expect run.exit_code == 2 and run.stdout == "" and mails().is_empty()
+    expect run.stderr.starts_with("reconcile: desks.json: the rule of equities: ")
+
+    write_desks(desks_json(desks: one_desk.replace("true", "instrument in ()")))
+    expect reconcile(:dry_run).exit_code == 0
+  })
 }
