@@ -1,16 +1,7 @@
-import io
 import system { FakeDisk }
-import ./samples { desk, difference }
+import ./samples { oil, oil_entry, open_record }
 
 with Fs, Disk, FileInfo, FileControl = FakeDisk.new()
-
-fn open_record() -> Record {
-  io.make_folders("record")
-  Record.open("record", Date.of(2027, 1, 7) else panic("that's a date"))
-}
-
-fn oil() -> Desk { desk("oil", "true") }
-fn oil_entry() -> Entry { Entry(oil(), Moment.epoch(), [difference("A", 11)]) }
 
 // Returns the desk's entry as the next run finds it.
 fn entry_left() -> Entry? { open_record().earlier_entry(oil(), [oil()]) }

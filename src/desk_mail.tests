@@ -1,8 +1,7 @@
-import ./samples { address, desk, difference, finding }
+import ./samples { address, desk, difference, finding, january }
 
 fn mail_of(exceptions: [Finding]) -> Mail {
-  day = Date.of(2027, 1, 7) else panic("that's a date")
-  compose(address("closes"), desk("oil", "true", 2), day, exceptions)
+  compose(address("closes"), desk("oil", "true", 2), january(7), exceptions)
 }
 
 // Returns the attachment's rows as a spreadsheet reads them, with commas between the cells.

@@ -1,11 +1,15 @@
 // Values for the other tests to build on. The trading day is 2027-01-07, with an auction at 16:00.
+import io
 import smtp { Address }
-import time { Timestamp }
+import time { Date, Timestamp }
 import ./book { Close, Official, Print, Sale }
 import ./desks { Desk }
 import ./findings { Finding, Kind }
 import ./prices { Price, Tolerance }
+import ./record { Entry, Record }
 import ./rule { Rule }
+
+pub fn january(day: Int) -> Date { Date.of(2027, 1, day) else panic("that's a date") }
 
 pub fn at(time_of_day: Str) -> Timestamp {
   Timestamp.parse("2027-01-07T{time_of_day}Z") catch _ { panic("that's a time of day") }
@@ -48,4 +52,13 @@ pub fn address(name: Str) -> Address {
 pub fn desk(name: Str, rule: Str, tolerance: Tolerance = 0) -> Desk {
   parsed = Rule.parse(rule) catch _ { panic("that's a rule") }
   Desk { name, address: address(name), tolerance, rule: parsed }
+}
+
+pub fn oil() -> Desk { desk("oil", "true") }
+pub fn oil_entry() -> Entry { Entry(oil(), Moment.epoch(), [difference("A", 11)]) }
+
+// The test has to provide a disk.
+pub fn open_record(day: Date = january(7)) -> Record {
+  io.make_folders("record")
+  Record.open("record", day)
 }
