@@ -6,19 +6,17 @@ import os
 import shutil
 import subprocess
 
+from program import EXAMPLE, command
 from relay import Relay
 
-example = os.path.join(os.path.dirname(os.path.abspath(__file__)), "..", "example")
 relay = Relay()
 os.mkdir("record")
 
 
 def reconcile(*options, exit_code, piped_prints=None, **variables):
-    prints = f"{example}/prints.csv" if piped_prints is None else "/dev/stdin"
+    prints = None if piped_prints is None else "/dev/stdin"
     run = subprocess.run(
-        [os.environ["PROGRAM"], "--day", "2027-01-07", "--record", "record", "--relay", relay.address]
-        + ["--closes", f"{example}/closes.csv", "--prints", prints]
-        + ["--desks", f"{example}/desks.json", *options],
+        command(*options, prints=prints, relay=relay),
         env={**os.environ, **variables}, input=piped_prints, capture_output=True, text=True, timeout=60,
     )
     assert run.returncode == exit_code, run
@@ -26,7 +24,7 @@ def reconcile(*options, exit_code, piped_prints=None, **variables):
 
 
 # A file may come through a pipe, and is checked all the same.
-with open(f"{example}/prints.csv") as file:
+with open(f"{EXAMPLE}/prints.csv") as file:
     whole = file.read()
 assert reconcile("--dry-run", exit_code=0, piped_prints=whole).stdout == reconcile("--dry-run", exit_code=0).stdout
 assert "--accept-incomplete" in reconcile("--no-tls", exit_code=2, piped_prints=whole[:-2]).stderr

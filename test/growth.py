@@ -4,12 +4,11 @@
 Each evening is run at two sizes, with a relay that defers its mail, then takes it, and then isn't
 needed. The measure is processor time, which a busy machine doesn't stretch.
 """
-import json
-import os
 import resource
 import subprocess
 import tempfile
 
+from program import command, desk, write_closes, write_desks, write_prints
 from relay import Relay
 
 SMALL, FACTOR = 1_500, 8
@@ -47,24 +46,16 @@ def seconds_used():
 
 
 def seconds_for(closes, prints, rules):
-    desks = [
-        {"name": f"d{at}", "address": f"d{at}@firm.example", "tolerance_ticks": 0, "rule": rule}
-        for at, rule in enumerate(rules)
-    ]
-    for name, text in [
-        ("closes.csv", "\n".join(["instrument,close,tick_size,auction_time", *closes, ""])),
-        ("prints.csv", "\n".join(["instrument,time,price", *prints, ""])),
-        ("desks.json", json.dumps({"sender": "closes@firm.example", "stale_after_seconds": 900, "desks": desks})),
-    ]:
-        with open(name, "w") as file:
-            file.write(text)
+    desks = [desk(f"d{at}", rule, tolerance_ticks=0) for at, rule in enumerate(rules)]
+    write_closes(closes)
+    write_prints(prints)
+    write_desks(desks)
 
     relay, record, start = Relay(), tempfile.mkdtemp(dir="."), seconds_used()
-    addresses = [desk["address"] for desk in desks]
+    addresses = [entry["address"] for entry in desks]
     for relay.deferring, exit_code in [(addresses, 1), ([], 0), ([], 0)]:
         run = subprocess.run(
-            [os.environ["PROGRAM"], "--day", "2027-01-07", "--closes", "closes.csv", "--prints", "prints.csv"]
-            + ["--desks", "desks.json", "--record", record, "--relay", relay.address, "--no-tls"],
+            command("--no-tls", folder=".", record=record, relay=relay),
             stdout=subprocess.DEVNULL, stderr=subprocess.PIPE, timeout=60,
         )
         assert run.returncode == exit_code, run

@@ -1,20 +1,15 @@
 #!/usr/bin/env python3
 """Pipes 2 million trades, with conditions and amendments, through the built program, $PROGRAM."""
-import json
 import os
 import subprocess
+
+from program import command, desk, write_closes, write_desks
 
 INSTRUMENTS, TRADES_EACH = 20_000, 100
 names = [f"S{number:05}" for number in range(INSTRUMENTS)]
 
-with open("closes.csv", "w") as closes:
-    closes.write("instrument,close,tick_size,auction_time\n")
-    closes.writelines(f"{name},100.00,0.01,2027-01-07T16:00:00Z\n" for name in names)
-
-with open("desks.json", "w") as file:
-    desk = {"name": "control", "address": "control@firm.example", "tolerance_ticks": 2, "rule": "true"}
-    firm = {"sender": "closes@firm.example", "stale_after_seconds": 900, "excluded_conditions": ["I"]}
-    json.dump({**firm, "desks": [desk]}, file)
+write_closes(f"{name},100.00,0.01,2027-01-07T16:00:00Z" for name in names)
+write_desks([desk("control")], excluded_conditions=["I"])
 
 # Every instrument has these rows. Its last trade is an odd lot, the one before that is cancelled,
 # and the one before that is corrected to 3 ticks off. The amendments are at the file's two ends.
@@ -29,8 +24,7 @@ os.mkdir("record")
 
 def check(columns, rows, last_sale_time, kinds=("far_from_close",), corrected_each=1):
     report = subprocess.check_output(
-        [os.environ["PROGRAM"], "--day", "2027-01-07", "--closes", "closes.csv", "--prints", "/dev/stdin"]
-        + ["--desks", "desks.json", "--record", "record", "--dry-run"],
+        command("--dry-run", folder=".", prints="/dev/stdin"),
         input=f"{columns}\n" + "".join(f"{name},{row}\n" for row in rows for name in names),
         text=True, timeout=40,
     )

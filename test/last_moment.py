@@ -8,9 +8,9 @@ import os
 import subprocess
 import tempfile
 
+from program import command
 from relay import Relay
 
-example = os.path.join(os.path.dirname(os.path.abspath(__file__)), "..", "example")
 KILL = object()
 
 
@@ -32,9 +32,7 @@ class TroubledRelay(Relay):
 
     def reconcile(self):
         self.program = subprocess.Popen(
-            [os.environ["PROGRAM"], "--day", "2027-01-07", "--record", self.record]
-            + ["--closes", f"{example}/closes.csv", "--prints", f"{example}/prints.csv"]
-            + ["--desks", f"{example}/desks.json", "--relay", self.address, "--no-tls"],
+            command("--no-tls", record=self.record, relay=self),
             stdout=subprocess.PIPE, stderr=subprocess.DEVNULL, text=True,
         )
         report, _ = self.program.communicate(timeout=60)

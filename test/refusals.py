@@ -1,13 +1,12 @@
 #!/usr/bin/env python3
 """Checks whom $PROGRAM mails, and whom it tries, whatever a relay refuses and however it says so."""
 import itertools
-import os
 import subprocess
 import tempfile
 
+from program import command
 from relay import Relay
 
-example = os.path.join(os.path.dirname(os.path.abspath(__file__)), "..", "example")
 DESKS = ["equities@firm.example", "oil@firm.example", "control@firm.example"]
 relay = Relay()
 
@@ -15,9 +14,7 @@ relay = Relay()
 def reconcile(record):
     """Returns the exit code, and the desks that the report calls NOT SENT."""
     run = subprocess.run(
-        [os.environ["PROGRAM"], "--day", "2027-01-07", "--record", record, "--relay", relay.address]
-        + ["--closes", f"{example}/closes.csv", "--prints", f"{example}/prints.csv"]
-        + ["--desks", f"{example}/desks.json", "--no-tls"],
+        command("--no-tls", record=record, relay=relay),
         capture_output=True, text=True, timeout=60,
     )
     return run.returncode, [f"{row.split()[0]}@firm.example" for row in run.stdout.splitlines() if "NOT SENT" in row]

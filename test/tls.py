@@ -4,9 +4,9 @@ import os
 import ssl
 import subprocess
 
+from program import command
 from relay import Relay
 
-example = os.path.join(os.path.dirname(os.path.abspath(__file__)), "..", "example")
 LOGIN = ("ann", "s3cr:t@word")
 os.mkdir("record")
 
@@ -31,9 +31,7 @@ def tls_for(host, root):
 
 def reconcile(relay, exit_code, password=LOGIN[1]):
     run = subprocess.run(
-        [os.environ["PROGRAM"], "--day", "2027-01-07", "--record", "record", "--relay", relay.address]
-        + ["--closes", f"{example}/closes.csv", "--prints", f"{example}/prints.csv"]
-        + ["--desks", f"{example}/desks.json"],
+        command(relay=relay),
         env={**os.environ, "SSL_CERT_FILE": "firm.pem", "SMTP_LOGIN": f"ann:{password}@127.0.0.1"},
         capture_output=True, text=True, timeout=60,
     )
