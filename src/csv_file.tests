@@ -18,6 +18,35 @@ test "a spreadsheet's file reads the same" {
   })
 }
 
+test "columns may be in any order, and a quoted cell may hold commas and quotes" {
+  with_tool(() => {
+    write_closes(
+      "\u{feff}auction_time,\"Instrument\",tick_size,close\r\n\r\n"
+        + "2027-01-07T16:00:00-05:00,\"BRK,B\", 0.01 ,100.00\r\n"
+    )
+    write_prints(
+      "\u{feff}\u{feff} Price ,note,time,instrument\r\n"
+        + "100.00,,2027-01-07T15:59:00-05:00,\"BRK,B\"\r\n\r\n"
+        + " 100.03 ,\"a \"\"late\"\", odd one\",2027-01-07T20:59:00Z,\" BRK,B \"\r\n"
+    )
+    expect reconcile(:dry_run) == CommandResult {
+      stdout: """
+        Closing prices for 2027-01-07: 1 exception
+
+        desk      exceptions  missed  mail
+        equities           1       0  would be sent, but this is a dry run
+
+        Assigned: 1
+        instrument  kind             close  last_sale  ticks  last_sale_time        desks
+        BRK,B       far_from_close  100.00     100.03      3  2027-01-07T20:59:00Z  equities
+
+        Unassigned: none
+
+        """,
+    }
+  })
+}
+
 test "a column headed Action cancels trades" {
   with_tool(() => {
     write_closes(closes_csv("ACME"))

@@ -31,6 +31,25 @@ test "an incomplete file is refused, and the desk's one mail is left for the who
   })
 }
 
+test "a last line with no line break is called cut off, whatever else is wrong with it" {
+  with_tool(() => {
+    write_closes(closes)
+    expect_incomplete(
+      "prints.csv",
+      "{prints}\"ACME,2027-01-07T15:59:30-05:00",
+      "line 3 doesn't end with a line break, so the file may be cut off",
+    )
+  })
+}
+
+test "a file with no header is refused, even with --accept-incomplete" {
+  with_tool(() => {
+    blank = each("", "\n\r\n")
+    expect_incomplete("closes.csv", blank, "the file has no rows")
+    expect_refused("closes.csv", blank, "the file is empty", ["--accept-incomplete"])
+  })
+}
+
 test "--accept-incomplete waives the checks" {
   with_tool(() => {
     write_closes(closes.trim_end())

@@ -2,8 +2,9 @@
 import tasks
 import server/scenarios { CommandResult, OutgoingCall, set_disk_fault, set_peer, wait, write_file }
 import ./harness {
-  Mode, desks_json, example_closes, example_desk_names, example_desks, example_prints, mail_counts,
-  mails, mails_to, reconcile, with_example, with_files, write_closes, write_desks, write_prints,
+  Mode, closes_csv, desks_json, example_closes, example_desk_names, example_desks, example_prints,
+  mail_counts, mails, mails_to, reconcile, with_example, with_files, with_tool, write_closes,
+  write_desks, write_prints,
 }
 
 const instruments_owed: List<List<Text>> = [["ACME", "QUIET"], ["OIL.A", "OIL.B"], ["OIL.A"]]
@@ -138,6 +139,78 @@ test "two desks that were mailed at each other's address haven't got their excep
   })
 }
 
+test "the report says what each of the day's entries means for its desk" {
+  with_tool(() => {
+    write_closes(closes_csv("ACME BOLT CORE DUNE ECHO"))
+    write_prints("""
+      instrument,time,price
+      ACME,2027-01-07T15:59:00-05:00,101.00
+      BOLT,2027-01-07T15:59:00-05:00,101.00
+      CORE,2027-01-07T15:59:00-05:00,101.00
+      DUNE,2027-01-07T15:59:00-05:00,101.00
+      ECHO,2027-01-07T15:59:00-05:00,101.00
+
+      """)
+    desks = """
+      \{"name": "eq", "address": "eq@firm.example", "tolerance_ticks": 2,
+        "rule": "instrument in ('ACME', 'BOLT')"},
+      \{"name": "oil", "address": "oil@firm.example", "tolerance_ticks": 2,
+        "rule": "instrument = 'CORE'"},
+      \{"name": "gas", "address": "gas@firm.example", "tolerance_ticks": 2,
+        "rule": "instrument = 'DUNE'"},
+      \{"name": "metals", "address": "metals@firm.example", "tolerance_ticks": 2,
+        "rule": "instrument = 'ECHO'"}
+      """
+    write_desks(desks_json(desks: desks))
+    write_file(
+      "record/2027-01-07.eq.json",
+      `{"desk":"eq","address":"eq@firm.example","at":"2027-01-07T22:00:00Z","is_confirmed":true,`
+        + `"rows":[["ACME","far_from_close","100.00","101.00","100","2027-01-07T20:59:00Z"],`
+        + `["BOLT","far_from_close","100.00","102.00","200","2027-01-07T20:59:00Z"]]}`,
+    )
+    write_file(
+      "record/2027-01-07.oil.json",
+      `{"desk":"oil","address":"oil@firm.example","at":"2027-01-07T22:00:00Z",`
+        + `"is_confirmed":false,`
+        + `"rows":[["CORE","far_from_close","100.00","101.00","100","2027-01-07T20:59:00Z"]]}`,
+    )
+    write_file(
+      "record/2027-01-07.gas.json",
+      `{"desk":"gas","address":"gsa@firm.example","at":"2027-01-07T22:00:00Z",`
+        + `"is_confirmed":true,`
+        + `"rows":[["DUNE","far_from_close","100.00","101.00","100","2027-01-07T20:59:00Z"]]}`,
+    )
+    write_file(
+      "record/2027-01-06.metals.json",
+      `{"desk":"metals","address":"metals@firm.example","at":"2027-01-06T22:00:00Z",`
+        + `"is_confirmed":true,"rows":[]}`,
+    )
+    run = reconcile(:dry_run)
+    expect run.exit_code == 1
+    expect run.stdout == """
+      Closing prices for 2027-01-07: 5 exceptions
+
+      desk    exceptions  missed  mail
+      eq               2       1  already sent at 2027-01-07T22:00:00.000Z
+      oil              1       1  UNCONFIRMED, and won't be sent again: a run at 2027-01-07T22:00:00.000Z may have sent it
+      gas              1       1  READDRESSED, and won't be sent again: its mail was for gsa@firm.example
+      metals           1       0  would be sent, but this is a dry run
+
+      Assigned: 2
+      instrument  kind             close  last_sale  ticks  last_sale_time        desks
+      ACME        far_from_close  100.00     101.00    100  2027-01-07T20:59:00Z  eq
+      ECHO        far_from_close  100.00     101.00    100  2027-01-07T20:59:00Z  metals
+
+      Unassigned: 3
+      instrument  kind             close  last_sale  ticks  last_sale_time        why
+      BOLT        far_from_close  100.00     101.00    100  2027-01-07T20:59:00Z  hasn't reached eq
+      CORE        far_from_close  100.00     101.00    100  2027-01-07T20:59:00Z  hasn't reached oil
+      DUNE        far_from_close  100.00     101.00    100  2027-01-07T20:59:00Z  hasn't reached gas
+
+      """
+  })
+}
+
 test "a desk isn't credited with a difference that's now within its tolerance" {
   with_example(() => {
     _ = reconcile(:real_run)
@@ -187,6 +260,15 @@ test "nobody is mailed while the record can't be written" {
     set_disk_fault(:ok)
     expect reconcile(:real_run).exit_code == 0
     expect mail_counts() == [1, 1, 1]
+  })
+}
+
+test "nobody is mailed if one of the day's entries is damaged" {
+  with_example(() => {
+    write_file("record/2027-01-07.equities.json", `{"desk":"equities"`)
+    run = reconcile(each(Mode.all))
+    expect run.exit_code == 2 and run.stdout == "" and mails().is_empty()
+    expect run.stderr.starts_with("reconcile: record: 2027-01-07.equities.json is damaged: ")
   })
 }
 

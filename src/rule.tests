@@ -1,7 +1,7 @@
 import server/scenarios
 import ./harness {
-  Mode, closes_csv, desks_json, mails, one_desk, reconcile, with_tool, write_closes, write_desks,
-  write_prints,
+  Mode, closes_csv, desks_json, expect_refused, mails, one_desk, reconcile, with_tool, write_closes,
+  write_desks, write_prints,
 }
 import ./samples { finding }
 
@@ -125,5 +125,25 @@ test "a rule with an empty list of kinds stops the run, and one of instruments d
 
     write_desks(desks_json(desks: one_desk.replace("true", "instrument in ()")))
     expect reconcile(:dry_run).exit_code == 0
+  })
+}
+
+test "the run says why no kind passes a test" with scenarios {
+  with_tool(() => {
+    (rule, why) = each(
+      ("true or kind < kind", "comparing kind with itself matches no kind"),
+      ("kind not in ()", "an empty list matches no kind"),
+      ("kind in ('stale_print', 'stale', 1)", "stale isn't a kind"),
+      ("'stale' = kind", "stale isn't a kind"),
+      ("kind like 'stale'", "stale matches no kind"),
+    )
+
+    kinds = "far_from_close, missing_close, stale_print, no_last_sale, only_in_closes, "
+      + "only_in_prints, unmatched_amendment, moved_before_auction"
+    expect_refused(
+      "desks.json",
+      desks_json(desks: one_desk.replace("true", rule)),
+      "the rule of equities: {why}. The kinds are {kinds}",
+    )
   })
 }
