@@ -3,7 +3,7 @@ import json { Json }
 import smtp { Address }
 import ./conditions { Code }
 import ./findings { StaleAfter }
-import ./inputs { Invalid }
+import ./invalid { Invalid }
 import ./prices { Tolerance }
 import ./rule { Rule }
 

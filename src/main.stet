@@ -12,6 +12,7 @@ import ./delivery
 import ./desks { Firm }
 import ./findings
 import ./inputs
+import ./invalid { Invalid }
 import ./record { Record }
 import ./report
 import ./tape { Counts }
@@ -40,10 +41,10 @@ Options is cli.Cli { day as "--day DATE", record as "--record FOLDER" }
 data Refusal { message: Text }
 
 // Runs `read`, and names the file if that finds a mistake in it.
-fn reading<T: Owned>(file: Path, read: fn() -> T fails inputs.Invalid | io.Error) -> T {
+fn reading<T: Owned>(file: Path, read: fn() -> T fails Invalid | io.Error) -> T {
   read() catch e {
     fail match e {
-      inputs.Invalid(invalid) => Refusal { message: "{file}: {invalid.message}" }
+      Invalid(invalid) => Refusal { message: "{file}: {invalid.message}" }
       io.Error(failure) => Refusal { message: "{failure.unquoted()}" }
     }
   }
