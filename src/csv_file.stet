@@ -5,91 +5,240 @@ import io
 import system
 import ./invalid { Invalid }
 
+const no_rows = "the file has no rows"
+
+// A file whose header has been read. `parsed` is the lines that `parser` has had, put together.
+pub unique type CsvFile {
+  input: io.Reader,
+  parser: csv.LineReader,
+  pub readonly accept_incomplete: Bool,
+  line_number: Int = 0,
+  parsed: ProofOnly<List<u8>> = proof_only([]),
+}
+
+// A mistake in the row that's being handled.
 pub data InvalidRow { reason: Text }
 
-pub fn incomplete(reason: Str) -> Invalid {
-  Invalid { message: "{reason}. If you know that the file is right, pass --accept-incomplete" }
+// What opening a file and then going through its rows comes to, if both succeed.
+pub spec fn was_read_whole(path: Path, accept_incomplete: Bool) -> Bool {
+  // The file is read to its very end: the lines, put together, are all that it holds.
+  (every contents: List<u8> {
+    if io.holds(path.display(), contents) { has_parsed(contents) }
+  })
+    and were_lines_whole(accept_incomplete)
+    and (accept_incomplete or csv.LineReader.add_line returned :row)
+}
+
+// No line was invalid, was taken for the start of a longer row, or was cut off, unless
+// that's accepted.
+spec fn were_lines_whole(accept_incomplete: Bool) -> Bool {
+  csv.LineReader.add_line never returned :invalid(_)
+    and every parse_line(parser, _, line) returned _ {
+      not parser.is_mid_row() and (accept_incomplete or line.ends_with("\n"))
+    }
+}
+
+// Whether the lines that `parse_line` has been given, put together, make up `contents`.
+spec fn has_parsed(contents: [u8]) -> Bool {
+  any parse_line(_, parsed) returned _ { parsed == contents }
+}
+
+// Whether what's been parsed, and then what's buffered, is how `contents` begins.
+spec fn CsvFile.is_in_step_with(self, contents: [u8]) -> Bool {
+  @input.end == system.no_limit
+    and is_reading(@input, contents)
+    and @parsed == contents[..@input.position()]
+}
+
+pub fn CsvFile.open(path: Path, accept_incomplete: Bool) -> CsvFile {
+  claim never uses files except [files.read]
+  claim if succeeds {
+    result.input.name == path.display() and result.accept_incomplete == accept_incomplete
+  }
+
+  claim if succeeds {
+    were_lines_whole(accept_incomplete) and has_parsed(result.parsed)
+  }
+
+  claim every contents: List<u8> {
+    if succeeds and io.holds(path.display(), contents) { result.is_in_step_with(contents) }
+  }
+
+  var file = CsvFile {
+    input: io.reader(path),
+    parser: csv.named_line_reader(','),
+    accept_incomplete,
+  }
+
+  loop {
+    invariant file.input.name == path.display() and file.accept_incomplete == accept_incomplete
+    invariant were_lines_whole(accept_incomplete)
+    invariant every contents: List<u8> {
+      if io.holds(path.display(), contents) { file.is_in_step_with(contents) }
+    }
+
+    if file.read_line() is :end_of_file {
+      file.refuse_as_incomplete(no_rows)
+      fail Invalid { message: "the file is empty" }
+    }
+
+    if not file.parser.names.is_empty() { return file }
+  }
+}
+
+// `name` has to be in lower case.
+pub fn CsvFile.has_column(self, name: Str) -> Bool {
+  @parser.names.any(column => column.trim() == name)
+}
+
+pub fn CsvFile.require_columns(self, names: [Text]) {
+  for name in names {
+    if not @has_column(name) {
+      fail Invalid { message: "the header has no column named {name}" }
+    }
+  }
+}
+
+// Passes on each row's cells, which `decode` reads, and adds the line's number to any failure.
+pub fn CsvFile.each_row(edit self, handle: fn(csv.LineReader) fails csv.RecordError | InvalidRow) {
+  claim never uses files except [files.read]
+  claim @accept_incomplete == old @accept_incomplete
+  claim if succeeds { were_lines_whole(@accept_incomplete) }
+  claim if succeeds and not @accept_incomplete { csv.LineReader.add_line returned :row }
+  claim every contents: List<u8> {
+    if succeeds and io.holds(old @input.name, contents) and (old self).is_in_step_with(contents) {
+      old @parsed == contents or has_parsed(contents)
+    }
+  }
+
+  var has_rows = false
+  loop {
+    invariant @input.name == old @input.name and @accept_incomplete == old @accept_incomplete
+    invariant were_lines_whole(@accept_incomplete)
+    invariant if has_rows { csv.LineReader.add_line returned :row }
+    invariant @parsed == old @parsed or has_parsed(@parsed)
+    invariant every contents: List<u8> {
+      if io.holds(@input.name, contents) and (old self).is_in_step_with(contents) {
+        @is_in_step_with(contents)
+      }
+    }
+
+    match @read_line() {
+      :row => has_rows = true
+      :header_or_blank => continue
+      :end_of_file => break
+    }
+
+    handle(@parser) catch e {
+      fail match e {
+        csv.RecordError(cell) => Invalid {
+          message: "line {cell.line}: {cell.column}: {cell.message}",
+        }
+        InvalidRow(row) => Invalid { message: "line {@parser.line}: {row.reason}" }
+      }
+    }
+  }
+
+  if not has_rows { @refuse_as_incomplete(no_rows) }
 }
 
 pub fn decode<T: Csv + Owned>(cells: csv.LineReader) -> T {
   cells.decode<T>(csv.RecordOptions { trim_cells: true })
 }
 
-// What `read_header` returns is passed to `handle` with each row, and is then returned.
-pub fn each_row<Layout: Plain>(
-  file: Path,
-  accept_incomplete: Bool,
-  read_header: fn([Text]) -> Layout fails Invalid,
-  handle: fn(Layout, csv.LineReader) fails csv.RecordError | InvalidRow,
-) -> Layout {
-  // The file is read to its very end: the lines, put together, are all that it holds.
-  claim never uses files except [files.read]
-  claim every contents: List<u8> {
-    if succeeds and io.holds(file.display(), contents) { has_added(contents) }
-  }
-
-  // No row that can't be read is passed over.
-  claim if succeeds { csv.LineReader.add_line never returned :invalid(_) }
-
-  // No line is taken for the rest of the one above it.
-  claim if succeeds {
-    every add_line(rows) returned _ { not rows.is_mid_row() }
-  }
-
-  claim before add_line(_, _, _, _, accepts) { accepts == accept_incomplete }
-  claim if succeeds and not accept_incomplete { csv.LineReader.add_line returned :row }
-
-  var input = io.reader(file), number = 0, added: ProofOnly<List<u8>> = proof_only([])
-  var rows = csv.named_line_reader(','), layout: Layout? = none, has_rows = false
-  loop {
-    invariant if has_rows { csv.LineReader.add_line returned :row }
-    invariant csv.LineReader.add_line never returned :invalid(_)
-    invariant layout is none or has_added(added)
-    invariant input.name == file.display() and input.end == system.no_limit
-    invariant every contents: List<u8> {
-      if io.holds(file.display(), contents) {
-        is_reading(input, contents) and added == contents[..input.position()]
-      }
-    }
-
-    size = buffer_line(edit input)
-    if size == 0 { break }
-    number += 1
-    step = add_line(edit rows, edit added, input.buffered()[..size], number, accept_incomplete)
-    input.skip(size)
-    match step {
-      :row => {
-        has_rows = true
-        handle(layout else panic("the header comes first"), rows) catch e {
-          fail match e {
-            csv.RecordError(cell) => Invalid {
-              message: "line {cell.line}: {cell.column}: {cell.message}",
-            }
-            InvalidRow(row) => Invalid { message: "line {rows.line}: {row.reason}" }
-          }
-        }
-      }
-      :need_input => if layout is none and not rows.names.is_empty() {
-        layout = read_header(rows.names)
-      }
-      :invalid(kind) => fail Invalid { message: "line {rows.error_line()}: {kind.message()}" }
-    }
-
-    // CSV allows a line break in quotes, but then two stray quotes would swallow the rows between.
-    if rows.is_mid_row() {
-      fail Invalid {
-        message: "line {number}: a quote is never closed on its line, and a row can't run over several",
-      }
-    }
-  }
-
-  if not has_rows and not accept_incomplete { fail incomplete("the file has no rows") }
-  layout else fail Invalid { message: "the file is empty" }
+// This does nothing if the analyst accepts incomplete files.
+pub fn CsvFile.refuse_as_incomplete(self, reason: Str) {
+  if @accept_incomplete { return }
+  fail Invalid { message: "{reason}. If you know that the file is right, pass --accept-incomplete" }
 }
 
-// Whether the lines that `add_line` has been given, put together, make up `contents`.
-spec fn has_added(contents: [u8]) -> Bool {
-  any add_line(_, added) returned _ { added == contents }
+type LineKind = row | header_or_blank | end_of_file
+
+fn CsvFile.read_line(edit self) -> LineKind {
+  claim @input.name == old @input.name and @accept_incomplete == old @accept_incomplete
+  claim if succeeds { were_lines_whole(@accept_incomplete) }
+  claim if succeeds and result is :row { csv.LineReader.add_line returned :row }
+  claim if succeeds {
+    if result is :end_of_file { @parsed == old @parsed } else { has_parsed(@parsed) }
+  }
+
+  claim every contents: List<u8> {
+    if succeeds and io.holds(@input.name, contents) and (old self).is_in_step_with(contents) {
+      @is_in_step_with(contents) and (result is not :end_of_file or @parsed == contents)
+    }
+  }
+
+  size = buffer_line(edit @input)
+  if size == 0 { return :end_of_file }
+  @line_number += 1
+  line = @input.buffered()[..size]
+
+  // This comes before any mistake in the line is looked for, since the cut is the real one.
+  if not line.ends_with("\n") {
+    @refuse_as_incomplete(
+      "line {@line_number} doesn't end with a line break, so the file may be cut off"
+    )
+  }
+
+  is_row = parse_line(edit @parser, edit @parsed, line, @line_number)
+  @input.skip(size)
+  if is_row { :row } else { :header_or_blank }
+}
+
+// Returns whether the line is a row. It has to be valid CSV all by itself.
+fn parse_line(
+  edit parser: csv.LineReader,
+  edit parsed: ProofOnly<List<u8>>,
+  line: [u8],
+  number: Int,
+) -> Bool {
+  claim parsed == old parsed + line
+  claim if succeeds { not parser.is_mid_row() }
+  claim if succeeds {
+    every csv.LineReader.add_line returned step {
+      step is not :invalid(_) and result == (step is :row)
+    }
+  }
+
+  // The parser gets the whole line, apart from its ending and a byte-order mark. Only the header is
+  // put in lower case.
+  spec cased = if (old parser).names.is_empty() { line.lower_ascii() } else { line }
+  claim if succeeds {
+    any csv.LineReader.add_line(_, given) returned _ {
+      is_line_of(given, cased) or is_line_of("\u{feff}".bytes + given, cased)
+    }
+  }
+
+  parsed = proof_only(parsed + line)
+  text = text_of(line, number)
+
+  // The parser matches the columns' names exactly, both to find one and to refuse one that's
+  // repeated, so it gets the header in lower case.
+  is_header = parser.names.is_empty()
+  step = if is_header { parser.add_line(text.lower_ascii()) } else { parser.add_line(text) }
+  if step is :invalid(kind) {
+    fail Invalid { message: "line {parser.error_line()}: {kind.message()}" }
+  }
+
+  // CSV allows a line break in quotes, but then two stray quotes would swallow the rows between.
+  if parser.is_mid_row() {
+    fail Invalid {
+      message: "line {number}: a quote is never closed on its line, and a row can't run over several",
+    }
+  }
+
+  step is :row
+}
+
+spec fn is_line_of(text: [u8], line: [u8]) -> Bool {
+  line == text or line == text + "\n" or line == text + "\r\n"
+}
+
+// Leaves off the line's ending, and a byte-order mark at the start of the file. The parser drops
+// one too, but a file that's been saved again may begin with two.
+fn text_of(line: [u8], number: Int) -> [u8] {
+  text = line.strip_suffix("\r\n") else line.strip_suffix("\n") else line
+  if number == 1 { text.strip_prefix("\u{feff}") else text } else { text }
 }
 
 // Whether what's buffered is the part of `contents` that comes next.
@@ -122,53 +271,3 @@ fn buffer_line(edit input: io.Reader) -> Size {
     if input.fill(searched + 1) == searched { return searched }
   }
 }
-
-// A line that may be cut off is refused before it's read as a row, since the cut is the real
-// mistake.
-fn add_line(
-  edit rows: csv.LineReader,
-  edit added: ProofOnly<List<u8>>,
-  line: [u8],
-  number: Int,
-  accept_incomplete: Bool,
-) -> csv.LineResult {
-  claim if succeeds and not accept_incomplete { line.ends_with("\n") }
-  claim added == old added + line
-  claim every csv.LineReader.add_line returned step { succeeds and step == result }
-
-  // The CSV reader gets the whole line, apart from its ending and a byte-order mark. Only the
-  // header is put in lower case.
-  spec cased = if (old rows).names.is_empty() { line.lower_ascii() } else { line }
-  claim if succeeds {
-    any csv.LineReader.add_line(_, text) returned step {
-      step == result and (is_line_of(text, cased) or is_line_of("\u{feff}".bytes + text, cased))
-    }
-  }
-
-  added = proof_only(added + line)
-  without_ending = line.strip_suffix("\r\n") else line.strip_suffix("\n")
-  if without_ending is none and not accept_incomplete {
-    fail incomplete("line {number} doesn't end with a line break, so the file may be cut off")
-  }
-
-  // `rows` drops one byte-order mark, but a file that's been saved again may begin with two.
-  marked = without_ending else line
-  text = if number == 1 { marked.strip_prefix("\u{feff}") else marked } else { marked }
-
-  // `rows` matches the columns' names exactly, both to find one and to refuse one that's repeated.
-  if rows.names.is_empty() { rows.add_line(text.lower_ascii()) } else { rows.add_line(text) }
-}
-
-spec fn is_line_of(text: [u8], line: [u8]) -> Bool {
-  line == text or line == text + "\n" or line == text + "\r\n"
-}
-
-pub fn require_columns<T: Csv>(header: [Text]) {
-  for column in csv.column_names<T>() {
-    if not has_column(header, column) {
-      fail Invalid { message: "the header has no column named {column}" }
-    }
-  }
-}
-
-pub fn has_column(header: [Text], column: Str) -> Bool { header.any(name => name.trim() == column) }

@@ -3,7 +3,7 @@ import csv { Csv }
 import time { Date, Timestamp }
 import ./book { Book, Close, Official, Print, Sale }
 import ./conditions { Code }
-import ./csv_file { InvalidRow, decode, each_row, has_column, incomplete, require_columns }
+import ./csv_file { CsvFile, InvalidRow, decode }
 import ./invalid { Invalid }
 import ./prices { Price, TickSize }
 import ./tape { Amendment, Change, Counts, Tape }
@@ -27,9 +27,6 @@ data PriceCell is Csv { price: Price? }
 data CorrectedTimeCell is Csv { corrected_time: Timestamp? }
 data ConditionCell is Csv { condition: Text }
 
-// Which of its optional columns a prints file has.
-data PrintsLayout { has_actions: Bool, has_corrected_times: Bool }
-
 // A print's date also counts as it's written, so its text is kept beside its instant.
 type PrintTime { at: Timestamp, written: Text }
 
@@ -42,124 +39,145 @@ PrintTime is FromText {
   fn read(text: Str) -> PrintTime? { PrintTime { at: try Timestamp.read(text), written: text } }
 }
 
-pub fn read_closes(file: Path, day: Date, accept_incomplete: Bool) -> Map<Text, Close> {
+pub fn read_closes(path: Path, day: Date, accept_incomplete: Bool) -> Map<Text, Close> {
   claim if succeeds {
-    each_row(file: file, accept_incomplete: accept_incomplete) returned _
+    csv_file.was_read_whole(path, accept_incomplete)
       and csv.LineReader.decode never failed
       and CloseRow.to_close never failed
   }
 
-  var closes = Map<Text, Close>()
-  each_row(
-    file,
-    accept_incomplete,
-    header => require_columns<CloseRow>(header),
-    (_, cells) => {
-      row = decode<CloseRow>(cells)
-      if closes.has(row.instrument) {
-        fail InvalidRow { reason: "{row.instrument} is listed twice" }
-      }
+  var file = CsvFile.open(path, accept_incomplete), closes = Map<Text, Close>()
+  file.require_columns(csv.column_names<CloseRow>())
+  file.each_row(cells => {
+    row = decode<CloseRow>(cells)
+    if closes.has(row.instrument) {
+      fail InvalidRow { reason: "{row.instrument} is listed twice" }
+    }
 
-      closes[row.instrument] = row.to_close(day)
-    },
-  )
+    closes[row.instrument] = row.to_close(day)
+  })
 
   closes
 }
 
-// Returns the counts if a code is listed or there's an `action` column. Without that column the
-// prints aren't kept, so the file can be of any size.
+// Returns the day's book, and the counts if a code is listed or there's an `action` column.
 pub fn read_prints(
-  file: Path,
+  path: Path,
   day: Date,
   excluded_codes: [Code],
   accept_incomplete: Bool,
-  edit book: Book,
-) -> Counts? {
-  claim identical(book.closes, old book.closes)
+  take closes: Map<Text, Close>,
+) -> (Book, Counts?) {
+  claim if succeeds { identical(result.0.closes, old closes) }
   claim if succeeds {
-    each_row(file: file, accept_incomplete: accept_incomplete) returned _
-      and csv.LineReader.decode never failed
+    csv_file.was_read_whole(path, accept_incomplete) and csv.LineReader.decode never failed
   }
 
-  claim if succeeds and not accept_incomplete {
-    any csv.LineReader.decode<PrintRow> returned row { row.time.written.starts_with("{day}") }
+  claim if succeeds and not accept_incomplete { has_read_print_on(day) }
+
+  var file = CsvFile.open(path, accept_incomplete)
+  check_prints_header(file, excluded_codes)
+  if file.has_column("action") {
+    tape = read_tape(edit file, day, excluded_codes)
+    (tape.to_book(closes), tape.counts())
+  } else {
+    (book, counts) = read_unamended(edit file, day, excluded_codes, closes)
+    (book, if excluded_codes.is_empty() { none } else { counts })
   }
-
-  var has_print_on_day = false, counts = Counts {}, tape = Tape.new()
-  file_layout = each_row(
-    file,
-    accept_incomplete,
-    header => read_prints_header(header, excluded_codes),
-    (layout, cells) => {
-      tag = if layout.has_actions { decode<ActionCells>(cells) } else { none }
-      if tag?.action is some(action) {
-        add_amendment(edit tape, layout, cells, action, tag?.trade_id, excluded_codes)
-        return
-      }
-
-      row = decode<PrintRow>(cells)
-      has_print_on_day = has_print_on_day or is_written_on(row.time.written, day)
-      sale = Sale { price: row.price, at: row.time.at }
-      print = Print { sale, is_excluded: has_excluded_code(cells, excluded_codes) }
-      if not layout.has_actions {
-        book.add_print(row.instrument, print)
-        counts.add(print)
-      } else if not tape.add_trade(row.instrument, tag?.trade_id, print) {
-        fail InvalidRow { reason: "{row.instrument} has an earlier trade with the same trade_id" }
-      }
-    },
-  )
-
-  prove if has_print_on_day {
-    any csv.LineReader.decode<PrintRow> returned row { row.time.written.starts_with("{day}") }
-  }
-
-  if not has_print_on_day and not accept_incomplete {
-    fail incomplete("no print is dated on the trading day, {day}")
-  }
-
-  if file_layout.has_actions {
-    book = tape.to_book(book.closes)
-    return tape.counts()
-  }
-
-  if excluded_codes.is_empty() { none } else { counts }
 }
 
-fn read_prints_header(header: [Text], excluded_codes: [Code]) -> PrintsLayout {
-  require_columns<PrintRow>(header)
-  if not excluded_codes.is_empty() and not has_column(header, "condition") {
+spec fn has_read_print_on(day: Date) -> Bool {
+  any csv.LineReader.decode<PrintRow> returned row { row.time.written.starts_with("{day}") }
+}
+
+fn check_prints_header(file: CsvFile, excluded_codes: [Code]) {
+  file.require_columns(csv.column_names<PrintRow>())
+  if not excluded_codes.is_empty() and not file.has_column("condition") {
     fail Invalid {
       message: "the header has no column named condition, which excluded_conditions needs",
     }
   }
 
-  has_actions = has_column(header, "action")
-  if has_actions and not has_column(header, "trade_id") {
+  if file.has_column("action") and not file.has_column("trade_id") {
     fail Invalid {
       message: "the header has no column named trade_id, which an action column needs",
     }
   }
+}
 
-  PrintsLayout { has_actions, has_corrected_times: has_column(header, "corrected_time") }
+// With no `action` column, every row is a trade and is final. So none is kept, and the file can be
+// of any size.
+fn read_unamended(
+  edit file: CsvFile,
+  day: Date,
+  excluded_codes: [Code],
+  take closes: Map<Text, Close>,
+) -> (Book, Counts) {
+  claim if succeeds and not file.accept_incomplete { has_read_print_on(day) }
+
+  var book = Book.new(closes), counts = Counts {}, has_print_on_day = false
+  file.each_row(cells => {
+    row = decode<PrintRow>(cells)
+    has_print_on_day = has_print_on_day or is_written_on(row.time.written, day)
+    print = row.to_print(has_excluded_code(cells, excluded_codes))
+    book.add_print(row.instrument, print)
+    counts.add(print)
+  })
+
+  prove if has_print_on_day { has_read_print_on(day) }
+  if not has_print_on_day { refuse_as_another_days(file, day) }
+  (book, counts)
+}
+
+// With an `action` column, any row may amend any trade, so every trade is kept.
+fn read_tape(edit file: CsvFile, day: Date, excluded_codes: [Code]) -> Tape {
+  claim if succeeds and not file.accept_incomplete { has_read_print_on(day) }
+
+  has_corrected_times = file.has_column("corrected_time")
+  var tape = Tape.new(), has_print_on_day = false
+  file.each_row(cells => {
+    tag = decode<ActionCells>(cells)
+    if tag.action is some(action) {
+      change = read_change(cells, action, has_corrected_times, excluded_codes)
+      id = tag.trade_id else fail InvalidRow { reason: "an amendment needs a trade_id" }
+      row = decode<AmendmentCells>(cells)
+      tape.add_amendment(row.instrument, id, Amendment { change, reported: row.time })
+    } else {
+      row = decode<PrintRow>(cells)
+      has_print_on_day = has_print_on_day or is_written_on(row.time.written, day)
+      print = row.to_print(has_excluded_code(cells, excluded_codes))
+      if not tape.add_trade(row.instrument, tag.trade_id, print) {
+        fail InvalidRow { reason: "{row.instrument} has an earlier trade with the same trade_id" }
+      }
+    }
+  })
+
+  prove if has_print_on_day { has_read_print_on(day) }
+  if not has_print_on_day { refuse_as_another_days(file, day) }
+  tape
+}
+
+fn refuse_as_another_days(file: CsvFile, day: Date) {
+  file.refuse_as_incomplete("no print is dated on the trading day, {day}")
+}
+
+fn PrintRow.to_print(self, is_excluded: Bool) -> Print {
+  Print { sale: Sale { price: @price, at: @time.at }, is_excluded }
 }
 
 // A cancel's price, condition and corrected time aren't read.
-fn add_amendment(
-  edit tape: Tape,
-  layout: PrintsLayout,
+fn read_change(
   cells: csv.LineReader,
   action: Str,
-  trade_id: Text?,
+  has_corrected_times: Bool,
   excluded_codes: [Code],
-) {
-  change: Change = match action {
+) -> Change {
+  match action {
     "cancel" => :cancel
     "correct" => {
       price = decode<PriceCell>(cells).price
         else fail InvalidRow { reason: "a correction needs a price" }
-      corrected_time = if layout.has_corrected_times {
+      corrected_time = if has_corrected_times {
         decode<CorrectedTimeCell>(cells).corrected_time
       } else {
         none
@@ -169,10 +187,6 @@ fn add_amendment(
     }
     else => fail InvalidRow { reason: "action: must be blank, cancel or correct" }
   }
-
-  id = trade_id else fail InvalidRow { reason: "an amendment needs a trade_id" }
-  row = decode<AmendmentCells>(cells)
-  tape.add_amendment(row.instrument, id, Amendment { change, reported: row.time })
 }
 
 // With no code listed, the column isn't read, and needn't be there.

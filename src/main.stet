@@ -40,14 +40,12 @@ Options is cli.Cli { day as "--day DATE", record as "--record FOLDER" }
 // A reason to stop before anyone is mailed.
 data Refusal { message: Text }
 
-// Runs `read`, and names the file if that finds a mistake in it.
-fn reading<T: Owned>(file: Path, read: fn() -> T fails Invalid | io.Error) -> T {
-  read() catch e {
-    fail match e {
-      Invalid(invalid) => Refusal { message: "{file}: {invalid.message}" }
-      io.Error(failure) => Refusal { message: "{failure.unquoted()}" }
-    }
-  }
+fn mistake_in(file: Path, mistake: Invalid) -> Refusal {
+  Refusal { message: "{file}: {mistake.message}" }
+}
+
+fn read_firm(desks: Path) -> Firm {
+  Firm.parse(io.read(desks)) catch Invalid(e) { fail mistake_in(desks, e) }
 }
 
 fn read_book(
@@ -59,25 +57,21 @@ fn read_book(
 ) -> (Book, Counts?) {
   claim if succeeds {
     inputs.read_prints returned _
-      and any inputs.read_closes(_, _, _) returned listed { identical(result.0.closes, listed) }
+      and any inputs.read_closes(_, _, _) returned read { identical(result.0.closes, read) }
   }
 
-  var book = Book.new(reading(closes, () => inputs.read_closes(closes, day, accept_incomplete)))
-  counts = reading(
-    prints,
-    () => inputs.read_prints(prints, day, excluded_codes, accept_incomplete, edit book),
-  )
-  (book, counts)
+  listed = inputs.read_closes(closes, day, accept_incomplete) catch Invalid(e) {
+    fail mistake_in(closes, e)
+  }
+
+  inputs.read_prints(prints, day, excluded_codes, accept_incomplete, listed) catch Invalid(e) {
+    fail mistake_in(prints, e)
+  }
 }
 
 fn open_record(folder: Path, day: Date) -> Record {
-  Record.open(folder, day) catch e {
-    fail match e {
-      record.Damaged(entry) => Refusal {
-        message: "{folder}: {entry.file_name} is damaged: {entry.reason}",
-      }
-      io.Error(failure) => Refusal { message: "{failure.unquoted()}" }
-    }
+  Record.open(folder, day) catch record.Damaged(entry) {
+    fail Refusal { message: "{folder}: {entry.file_name} is damaged: {entry.reason}" }
   }
 }
 
@@ -127,7 +121,7 @@ fn run(options: Options) -> Finished {
     }
   }
 
-  firm = reading(options.desks.path(), () => Firm.parse(io.read(options.desks.path())))
+  firm = read_firm(options.desks.path())
   (book, counts) = read_book(
     options.day,
     options.closes.path(),
@@ -163,7 +157,12 @@ fn main() -> u8 {
 
   options = cli.read<Options>("reconcile") catch e { return cli.report(e) }
   finished = run(options) catch e {
-    return io.report(2, "reconcile: {system.unquoted_line(e.message)}")
+    message = match e {
+      Refusal(refusal) => refusal.message
+      io.Error(failure) => "{failure.unquoted()}"
+    }
+
+    return io.report(2, "reconcile: {system.unquoted_line(message)}")
   }
 
   io.write_stdout(finished.report) catch e {
