@@ -69,7 +69,8 @@ pub fn Book.add_print(edit self, instrument: Str, print: Print) {
   if print.sale.at >= last.at { last = print.sale }
 }
 
-// Moved trades may come in any order too, and none of them changes the last sale.
+// Moved trades may come in any order too. Like any late print, one shows that its instrument
+// traded, and never changes the last sale.
 pub fn Book.add_moved_trade(edit self, instrument: Str, sale: Sale) {
   spec was = (old @last_moved).get(instrument)
   claim @last_moved.get(instrument)
@@ -78,8 +79,17 @@ pub fn Book.add_moved_trade(edit self, instrument: Str, sale: Sale) {
     if other != instrument { @last_moved.get(other) == (old @last_moved).get(other) }
   }
 
-  claim identical(self, Book { ..old self, last_moved: @last_moved })
+  claim every other: Text {
+    @printed_ineligible.has(other) == ((old @printed_ineligible).has(other) or other == instrument)
+  }
 
+  claim identical(self, Book {
+    ..old self,
+    last_moved: @last_moved,
+    printed_ineligible: @printed_ineligible,
+  })
+
+  @printed_ineligible.add(instrument)
   edit last = @last_moved.get_or_insert(instrument, sale)
   if sale.at >= last.at { last = sale }
 }

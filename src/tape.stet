@@ -139,6 +139,33 @@ fn Tape.amended(self, key: TradeKey, print: Print) -> Print? {
   }
 }
 
+// What becomes of a trade once its amendments are known.
+type Fate =
+  // It counts as never printed.
+  | cancelled
+
+  // It was printed at or after its auction, so no correction can make it the last sale. But its
+  // corrected time is before the auction, and it isn't excluded, so a desk may need to hear of it.
+  | moved_before_auction(Sale)
+
+  // It counts as if it had been printed so. If it was printed late, it's still late or it's
+  // excluded, and either keeps it from being the last sale.
+  | stands(Print)
+
+fn Tape.fate_of(self, key: TradeKey, printed: Print, book: Book) -> Fate {
+  standing = @amended(key, printed) else return :cancelled
+
+  // Few trades are given an earlier time, so that's asked before the auction is looked up.
+  is_moved = standing.sale.at < printed.sale.at
+    and book.is_at_or_after_auction(key.instrument, printed.sale.at)
+    and not book.is_at_or_after_auction(key.instrument, standing.sale.at)
+  if is_moved and not standing.is_excluded {
+    :moved_before_auction(standing.sale)
+  } else {
+    :stands(standing)
+  }
+}
+
 pub fn Tape.to_book(self, take closes: Map<Text, Close>) -> Book {
   // No amendment changes a close.
   claim identical(result.closes, old closes)
@@ -200,20 +227,21 @@ pub fn Tape.to_book(self, take closes: Map<Text, Close>) -> Book {
 
   var book = Book.new(closes)
   for key, print in @trades {
-    standing = @amended(key, print) else continue
-
-    // A trade that was printed at or after its auction stays there, whatever time it's given.
-    stays_late = standing.sale.at < print.sale.at
-      and book.is_at_or_after_auction(key.instrument, print.sale.at)
-    book.add_print(key.instrument, if stays_late { print } else { standing })
-    if stays_late
-        and not standing.is_excluded
-        and not book.is_at_or_after_auction(key.instrument, standing.sale.at) {
-      book.add_moved_trade(key.instrument, standing.sale)
+    match @fate_of(key, print, book) {
+      :cancelled => {}
+      :moved_before_auction(sale) => book.add_moved_trade(key.instrument, sale)
+      :stands(standing) => book.add_print(key.instrument, standing)
     }
   }
 
+  prove book.unmatched.is_empty()
   for key, _ in @amendments {
+    invariant every instrument: Text {
+      book.unmatched.has(instrument) == any done, _ in @amendments {
+        not _rest.has(done) and done.instrument == instrument and not @trades.has(done)
+      }
+    }
+
     if not @trades.has(key) { book.add_unmatched_amendment(key.instrument) }
   }
 
