@@ -21,8 +21,15 @@ pub type Status =
   | relay_unusable(Text)
   | unconfirmed(Text)
 
-// `received` is empty unless the relay is known to have accepted the desk's mail, or this is a dry
-// run that would have sent it.
+// Whether the relay is known to have taken the desk's mail. A dry run supposes that it would.
+fn Status.counts_as_mailed(self) -> Bool {
+  match self {
+    :sent | :sent_but_not_recorded(_) | :sent_earlier(_) | :would_send => true
+    :readdressed(_) | :not_sent(_) | :relay_unusable(_) | :unconfirmed(_) => false
+  }
+}
+
+// `received` is empty unless the desk counts as mailed.
 pub data Outcome { status: Status, owed: List<Finding>, received: Received }
 
 // Counts the exceptions that the desk is owed, and isn't known to have got.
@@ -35,7 +42,10 @@ pub fn Outcome.is_complete(self) -> Bool {
     == (@status is :sent | :sent_earlier(_) | :would_send
       and every finding in @owed { @received.exceptions.has(finding) })
 
-  @status is :sent | :sent_earlier(_) | :would_send and @missed() == 0
+  // If the record doesn't show that a mail went, a rerun may call it unconfirmed. So the analyst
+  // has to hear now that it did go.
+  if @status is :sent_but_not_recorded(_) { return false }
+  @status.counts_as_mailed() and @missed() == 0
 }
 
 // Returns an outcome for each desk. One desk's trouble doesn't keep the others from being mailed.
@@ -144,14 +154,12 @@ fn earlier_outcome(desk: Desk, take owed: List<Finding>, entry: Entry) -> Outcom
 }
 
 fn new_outcome(desk: Desk, take owed: List<Finding>, take status: Status) -> Outcome {
-  exceptions = if status is :sent | :sent_but_not_recorded(_) | :would_send {
-    Set.of(owed)
-  } else {
-    Set()
-  }
-
+  exceptions = if status.counts_as_mailed() { Set.of(owed) } else { Set() }
   Outcome { status, owed, received: Received { desk: desk.name, exceptions } }
 }
+
+// What became of saving a desk's entry. That isn't tried if the relay fails first.
+type Saving = not_tried | saved | failed(why: Text)
 
 // The entry is saved at the last moment, when the relay has all but the line that ends the mail. So
 // a failure before then leaves the desk to a later run, and none after it can cause a second mail.
@@ -177,22 +185,21 @@ fn send_once(relay: Relay, record: Record, entry: Entry, take message: smtp.Mail
   claim if result is :sent | :sent_but_not_recorded(_) { mail.try_send_smtp_if returned :done(_) }
   claim result is not :sent_earlier(_) | :readdressed(_) | :would_send
 
-  var is_recorded = false, record_problem: Text? = none
+  var saving: Saving = :not_tried
   verdict = mail.try_send_smtp_if(relay, "", message, () => {
     // The mail is ended only once its entry is saved.
     claim if succeeds and result { Record.add(entry: entry) returned _ }
 
     record.add(entry) catch e {
-      record_problem = "{e.unquoted()}"
+      saving = :failed("{e.unquoted()}")
       return false
     }
 
-    is_recorded = true
+    saving = :saved
     true
   })
 
-  if record_problem is some(problem) { return :not_sent(problem) }
-  settle(record, entry, is_recorded, verdict)
+  settle(record, entry, saving, verdict)
 }
 
 spec fn is_known_undelivered(verdict: error.Verdict<Text>) -> Bool {
@@ -200,20 +207,23 @@ spec fn is_known_undelivered(verdict: error.Verdict<Text>) -> Bool {
 }
 
 // Brings the record into line with how the try ended.
-fn settle(record: Record, entry: Entry, is_recorded: Bool, verdict: error.Verdict<Text>) -> Status {
+fn settle(record: Record, entry: Entry, saving: Saving, verdict: error.Verdict<Text>) -> Status {
+  // Without its entry the mail was never ended, and the verdict doesn't know why.
+  if saving is :failed(why) { return :not_sent(why) }
+
   match verdict {
     :done(_) => {
       record.confirm(entry) catch e { return :sent_but_not_recorded("{e.unquoted()}") }
       :sent
     }
-    :outcome_unknown(e) => :unconfirmed(describe(e))
+    :outcome_unknown(e) => :unconfirmed(e.operator_message())
     :retry(e) | :busy(e) | :give_up(e, _) => {
-      if is_recorded {
-        if not e.had_no_effect() { return :unconfirmed(describe(e)) }
+      if saving is :saved {
+        if not e.had_no_effect() { return :unconfirmed(e.operator_message()) }
         record.withdraw(entry) catch failure { return :unconfirmed("{failure.unquoted()}") }
       }
 
-      why = describe(e)
+      why = e.operator_message()
       if is_relay_unusable(why, verdict is :busy(_)) {
         :relay_unusable(why)
       } else {
@@ -234,5 +244,3 @@ fn is_relay_unusable(why: Str, is_busy: Bool) -> Bool {
     else => is_busy
   }
 }
-
-fn describe(failure: error.Error) -> Text { failure.operator_message() }

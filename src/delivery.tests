@@ -1,5 +1,5 @@
 import system { FakeDisk }
-import ./samples { oil, oil_entry, open_record }
+import ./samples { difference, oil, oil_entry, open_record }
 
 with Fs, Disk, FileInfo, FileControl = FakeDisk.new()
 
@@ -9,7 +9,7 @@ fn entry_left() -> Entry? { open_record().earlier_entry(oil(), [oil()]) }
 fn settle_saved_entry(verdict: error.Verdict<Text>) -> Status {
   record = open_record()
   record.add(oil_entry())
-  settle(record, oil_entry(), true, verdict)
+  settle(record, oil_entry(), :saved, verdict)
 }
 
 test "the entry of a mail that the relay took is confirmed" {
@@ -34,7 +34,12 @@ test "the entry of a mail that may have gone is kept, even if the verdict is to 
 
 test "a try that failed before its entry was saved leaves another run's entry alone" {
   open_record().add(oil_entry())
-  expect settle(open_record(), oil_entry(), false, :retry(error.unavailable("try later")))
+  expect settle(open_record(), oil_entry(), :not_tried, :retry(error.unavailable("try later")))
     is :not_sent(_)
   expect entry_left() == oil_entry()
+}
+
+test "a mail whose entry couldn't be confirmed reached its desk, but the run isn't complete" {
+  outcome = new_outcome(oil(), [difference("A", 11)], :sent_but_not_recorded("the disk is full"))
+  expect outcome.missed() == 0 and not outcome.is_complete()
 }

@@ -28,14 +28,14 @@ pub fn Entry.new(desk: Desk, at: Moment, exceptions: [Finding]) -> Entry {
   Entry { desk: desk.name, address: desk.address.as_str(), at, is_confirmed: false, rows }
 }
 
-// Returns the findings that were in the mail, with the prices that they have now.
-pub fn Entry.mailed(self, found: [Finding]) -> List<Finding> {
+// Returns those of the exceptions that a desk is owed that were in the mail, at the same prices.
+pub fn Entry.mailed(self, owed: [Finding]) -> List<Finding> {
   claim every finding in result { @rows.has(finding.cells()) }
-  claim every finding in found {
+  claim every finding in owed {
     if @rows.has(finding.cells()) { result.has(finding) }
   }
 
-  found.filter(finding => @rows.has(finding.cells()))
+  owed.filter(finding => @rows.has(finding.cells()))
 }
 
 // One day's part of the record. Other runs wait while it's open.
