@@ -1,5 +1,5 @@
 // A desk's saved rule, which picks its instruments and the kinds of exception that it wants.
-import filters { Comparison, Filter, Operand, Value }
+import filters { Filter, Operand, Value }
 import ./findings { Finding, Kind }
 
 // The filter only compares texts and known fields, so it has an answer for every finding.
@@ -55,38 +55,55 @@ fn index_lists(edit filter: Filter, edit lists: Map<Text, Set<Text>>) {
 fn check(filter: Filter) {
   match filter {
     :all_of(parts) | :any_of(parts) | :none_of(parts) => for part in parts { check(part) }
-    :compare(left, comparison, right) => check_comparison(left, comparison, right)
+    :compare(left, _, right) => {
+      check_operand(left)
+      check_operand(right)
+    }
     :one_of(operand, values) => {
       check_operand(operand)
-      if is_kind(operand) and values.is_empty() { fail no_kind("an empty list matches no kind") }
-      for value in values { check_comparison(operand, :equal, :value(value)) }
+      for value in values {
+        check_operand(:value(value))
+
+        // Each is tried alone too, so that one right kind can't hide a misspelled one.
+        if is_kind(operand) { check(Filter.compare(operand, :equal, :value(value))) }
+      }
     }
     :is_null(_) => fail InvalidRule { reason: "no field is ever null" }
     :exists(name, _) => fail unknown_field(name.text)
   }
+
+  // A test of the kind that no kind passes has to be a slip.
+  if tests_only_kind(filter) and not Kind.all.any(kind => passes(kind, filter)) {
+    kinds = Kind.all.map(kind => kind.name).join(", ")
+    fail InvalidRule { reason: "{why_no_kind_passes(filter)}. The kinds are {kinds}" }
+  }
 }
 
-// A test of the kind that no kind passes has to be a slip.
-fn check_comparison(left: Operand, comparison: Comparison, right: Operand) {
-  check_operand(left)
-  check_operand(right)
-  subject: Str = match (left, right) {
-    (_, :value(:text(text))) if is_kind(left) => text
-    (:value(:text(text)), _) if is_kind(right) => text
-    _ if is_kind(left) and is_kind(right) => "comparing kind with itself"
-    else => return
+// Whether this is a single test, which reads the kind and no other field.
+fn tests_only_kind(filter: Filter) -> Bool {
+  match filter {
+    :compare(operand, _, :value(_)) | :compare(:value(_), _, operand) | :one_of(operand, _) =>
+      is_kind(operand)
+    :compare(left, _, right) => is_kind(left) and is_kind(right)
+    else => false
   }
-
-  filter = Filter.compare(left, comparison, right)
-  if Kind.all.any(kind => filter.evaluate(_ => :text(kind.name), (_, _) => none) == true) { return }
-  problem = if comparison is :equal { "isn't a kind" } else { "matches no kind" }
-  fail no_kind("{subject} {problem}")
 }
 
 fn is_kind(operand: Operand) -> Bool { operand is :field(name) and name.text == "kind" }
 
-fn no_kind(problem: Str) -> InvalidRule {
-  InvalidRule { reason: "{problem}. The kinds are {Kind.all.map(kind => kind.name).join(", ")}" }
+fn passes(kind: Kind, test_of_kind: Filter) -> Bool {
+  test_of_kind.evaluate(_ => :text(kind.name), (_, _) => none) == true
+}
+
+fn why_no_kind_passes(test_of_kind: Filter) -> Text {
+  match test_of_kind {
+    :compare(_, comparison, :value(:text(text))) | :compare(:value(:text(text)), comparison, _) => {
+      if comparison is :equal { return "{text} isn't a kind" }
+      "{text} matches no kind"
+    }
+    :compare(_, _, _) => "comparing kind with itself matches no kind"
+    else => "an empty list matches no kind"
+  }
 }
 
 fn check_operand(operand: Operand) {
