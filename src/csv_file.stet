@@ -154,7 +154,8 @@ pub fn CsvFile.refuse_as_incomplete(self, reason: Str) {
 
 type LineKind = row | header_or_blank | end_of_file
 
-fn CsvFile.read_line(edit self) -> LineKind {
+// This is inline because a call that may wait costs some 60 instructions, for every line.
+inline fn CsvFile.read_line(edit self) -> LineKind {
   claim @input.name == old @input.name and @accept_incomplete == old @accept_incomplete
   claim if succeeds { were_lines_whole(@accept_incomplete) }
   claim if succeeds and result is :row { csv.LineReader.add_line returned :row }
