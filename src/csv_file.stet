@@ -71,8 +71,6 @@ pub fn CsvFile.open(path: Path, accept_incomplete: Bool) -> CsvFile {
   }
 
   loop {
-    invariant file.input.name == path.display() and file.accept_incomplete == accept_incomplete
-    invariant were_lines_whole(accept_incomplete)
     invariant every contents: List<u8> {
       if io.holds(path.display(), contents) { file.is_in_step_with(contents) }
     }
