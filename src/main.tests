@@ -5,6 +5,8 @@ import ./harness {
   with_tool, write_closes, write_desks, write_prints,
 }
 
+const readme: Str = embed "../README.md"
+
 with scenarios
 
 test "an evening's report" {
@@ -31,6 +33,12 @@ test "an evening's report" {
 
         """,
     }
+  })
+}
+
+test "README.md shows the report that its example prints" {
+  with_example(() => {
+    expect readme.contains("```text\n{reconcile(:dry_run).stdout}```")
   })
 }
 
