@@ -105,8 +105,8 @@ the trade with the same instrument and ID, and their `time` is when they were re
 - A correction replaces the trade's price and its whole condition, even with a blank one. Of several
   corrections, the latest by `time` wins, and then the later row. So the last sale above is 100.05, at
   15:59:00.
-- Any number of trades may have a blank ID, but two of one instrument can't share a given one.
-  An amendment needs an ID, and a correction needs a price.
+- A trade's ID may be blank. If it isn't, no other trade of that instrument can have it. An amendment
+  needs an ID, and a correction needs a price.
 
 **Corrected times.** If the winning correction fills in a `corrected_time` column, its trade takes
 that time, and otherwise the trade keeps its own. The new time may be earlier or later, and on any day.
@@ -167,13 +167,13 @@ judged after correction.
 ### About a desk's mail
 `exceptions` counts what the desk is *owed*, which is what its rule and tolerance call for now. `missed`
 counts those that it isn't known to have got. A desk isn't mailed again when a file, its rule or its
-tolerance changes, so pass on by hand what it missed. The report doesn't say if something that a desk
-was sent has since stopped being an exception.
+tolerance changes. What it missed is under Unassigned, unless another desk that's owed it got it. The
+report doesn't say if something that a desk was sent has since stopped being an exception.
 
 | The report says | What it means | What to do |
 |-|-|-|
 | `sent` | The relay took the mail. | There's nothing to do. |
-| `already sent` | An earlier run mailed the desk. | Check that `missed` is 0. |
+| `already sent` | An earlier run mailed the desk. | If `missed` isn't 0, pass those exceptions on by hand. |
 | `would be sent` | This is a dry run. | Run it again with `--relay` in place of `--dry-run`. |
 | `sent, but a rerun may call it unconfirmed` | The relay took the mail, but the record couldn't be told so. | Mend the record's folder, and keep the desk's entry, since the mail did go. |
 | `NOT SENT` | The relay didn't take the mail, or the record couldn't be written. | Mend the cause, and run it again. |
